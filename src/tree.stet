@@ -28,6 +28,8 @@ pub spec fn Tree.leaves(self) -> [Node] {
 
 // The node that a path leads to, or none if a sum on the way is too large.
 pub spec fn end_of(start: Node, path: [Sibling]) -> Node? {
+  claim if result is some(end) { end.sum == start.sum + path.sum(sibling => sibling.node.sum) }
+
   last = path.last() else return start
   join(try end_of(start, path[..path.size - 1]), last)
 }
