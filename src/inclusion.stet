@@ -3,6 +3,7 @@
 // An account has two leaves, one in each half of the tree, and each holds a share of its balance.
 // So the leaf beside an account's is never a whole balance. The root is the parent of the halves,
 // which keeps one leaf from being passed off as both shares.
+import json { Json }
 import ./ledger { Cents }
 import ./node { Hash, Node, leaf, parent }
 import ./tree { Sibling, climb }
@@ -10,7 +11,7 @@ import ./tree { Sibling, climb }
 // `path` leads from the share's leaf to the top of its half.
 pub data Share { cents: Cents, salt: Hash, path: List<Sibling> }
 
-pub data Proof { account: Text, balance: Cents, left: Share, right: Share }
+pub data Proof is Json { account: Text, balance: Cents, left: Share, right: Share }
 
 pub type Verdict = verified | shares_differ_from_balance | sum_too_large | other_root
 
