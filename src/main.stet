@@ -1,28 +1,49 @@
-// sumtree LEDGER
+// sumtree LEDGER [--secret FILE]
 import cli
 import io
+import system
+import ./audit { Audit }
+import ./formats
 import ./ledger_csv
+import ./secret_file
 
-// Checks a ledger.
+// Builds a Merkle sum tree from a ledger.
 data Options {
-  ledger: cli.File,  // a CSV file whose rows are account,balance, with balances in cents
+  ledger: cli.File,        // a CSV file whose rows are account,balance, with balances in cents
+  secret_file: cli.File?,  // the secret that hides balances, made if it's missing (sumtree.secret)
 }
 
-Options is cli.Cli { ledger as "LEDGER" }
+Options is cli.Cli { ledger as "LEDGER", secret_file as "--secret FILE" }
 
-fn run(options: Options) -> u8 {
-  ledger = ledger_csv.read(io.read(options.ledger.path())) catch ledger_csv.Refused(refused) {
-    io.print_error("sumtree: the ledger is refused, and no tree was built")
-    for reason in refused.reasons { io.print_error("  {reason}") }
-    return 1
-  }
+fn Options.secret_path(self) -> Path {
+  if @secret_file is some(file) { file.path() } else { "sumtree.secret" }
+}
 
-  Console.print("Accounts: {ledger.rows.size}")
-  Console.print("Total:    {ledger.total} cents")
-  0
+fn run(options: Options) {
+  ledger = ledger_csv.read(io.read(options.ledger.path()))
+  audit = Audit.of(ledger, secret_file.load(options.secret_path()))
+  Console.print("Accounts: {audit.ledger.rows.size}")
+  Console.print("Total:    {audit.root.sum} cents")
+  Console.print("Root:     {formats.write_root(audit.root)}")
+}
+
+fn report_refusal(refused: ledger_csv.Refused) -> u8 {
+  io.print_error("sumtree: the ledger is refused, and no tree was built")
+  for reason in refused.reasons { io.print_error("  {reason}") }
+  1
 }
 
 fn main() -> u8 {
+  system.private_file_modes()
   options = cli.read<Options>("sumtree") catch e { return cli.report(e) }
-  run(options) catch e { return io.report(2, "sumtree: {e}") }
+  run(options) catch e {
+    return match e {
+      ledger_csv.Refused(refused) => report_refusal(refused)
+      secret_file.Damaged(_) =>
+        io.report(2, "sumtree: {options.secret_path()}: a secret is 64 hex digits")
+      io.Error(reason) => io.report(2, "sumtree: {reason}")
+    }
+  }
+
+  0
 }

@@ -1,0 +1,24 @@
+// Keeps the auditor's secret, so that a ledger has the same root in every session.
+import codec
+import io
+import ./blinding { Secret }
+import ./formats
+
+pub data Damaged {}
+
+// Makes a secret if there's no file. One that exists is never replaced, even if it's damaged or
+// another run has just made it, since a root may have been published from it.
+pub fn load(path: Path) -> Secret {
+  if not io.exists(path) {
+    create(path) catch io.Error { reason: :exists, .. } {}
+  }
+
+  formats.read_hash(io.read(path).trim()) else fail Damaged {}
+}
+
+fn create(path: Path) {
+  io.save_new(path, "{codec.hex(Random.bytes(32))}\n")
+  io.print_error(
+    "Made a new secret in {path}. Keep it private. Without it, you can't get this root again."
+  )
+}
