@@ -3,9 +3,9 @@ import cli
 import io
 import system
 import ./audit { Audit }
-import ./formats
 import ./ledger_csv
 import ./secret_file
+import ./session
 
 // Builds a Merkle sum tree from a ledger.
 data Options {
@@ -19,12 +19,10 @@ fn Options.secret_path(self) -> Path {
   if @secret_file is some(file) { file.path() } else { "sumtree.secret" }
 }
 
-fn run(options: Options) {
+fn run(options: Options) -> u8 {
   ledger = ledger_csv.read(io.read(options.ledger.path()))
   audit = Audit.of(ledger, secret_file.load(options.secret_path()))
-  Console.print("Accounts: {audit.ledger.rows.size}")
-  Console.print("Total:    {audit.root.sum} cents")
-  Console.print("Root:     {formats.write_root(audit.root)}")
+  if session.run(audit) { 0 } else { 1 }
 }
 
 fn report_refusal(refused: ledger_csv.Refused) -> u8 {
@@ -37,13 +35,11 @@ fn main() -> u8 {
   system.private_file_modes()
   options = cli.read<Options>("sumtree") catch e { return cli.report(e) }
   run(options) catch e {
-    return match e {
+    match e {
       ledger_csv.Refused(refused) => report_refusal(refused)
       secret_file.Damaged(_) =>
         io.report(2, "sumtree: {options.secret_path()}: a secret is 64 hex digits")
-      io.Error(reason) => io.report(2, "sumtree: {reason}")
+      else => io.report(2, "sumtree: {e}")
     }
   }
-
-  0
 }

@@ -1,13 +1,16 @@
 // These tests run the real main on a simulated machine.
 import tasks
-import server/scenarios { CommandResult, read_file, run_command, write_file }
+import extra/tui
+import server/scenarios {
+  CommandResult, HostProcess, becomes_true, read_file, run_command, start_command, write_file,
+}
 
 const sample = "account,balance\nann,1200\nbo,0\nCy & Co/EU,98765\n"
 const sample_secret = "00112233445566778899aabbccddeeff00112233445566778899aabbccddeeff\n"
 
 // Worked out apart from this program. If it changes, published roots can't be had again.
 const root = "316c3c43189d3945138d5080a75c7f29f61537ba5bd479a32bacd699155f0e46:99965"
-const summary = "Accounts: 3\nTotal:    99965 cents\nRoot:     {root}\n"
+const summary = "Accounts: 3\nTotal:    99,965 cents\nRoot:     {root}\n"
 
 fn with_ledger(scene: fn()) {
   scenarios.run(
@@ -80,5 +83,50 @@ test "a missing ledger is reported" with scenarios {
   with_ledger(() => {
     expect run_command("x")
       == CommandResult { exit_code: 2, stderr: "sumtree: \"x\": no such file or folder\n" }
+  })
+}
+
+test "accounts are looked up by their identifiers, until quit" with scenarios {
+  with_ledger(() => {
+    answers = """
+      "ann" has 1,200 cents, in row 2.
+      "Cy & Co/EU" has 98,765 cents, in row 4.
+
+      """
+    expect run_command("ledger.csv", input: "ann\n\nlookup Cy & Co/EU\r\nroot\nquit\nbo\n")
+      == CommandResult { stdout: summary + answers + summary }
+  })
+}
+
+test "the session goes on after an unknown account, and exits with 1" with scenarios {
+  with_ledger(() => {
+    expect run_command("ledger.csv", input: "Ann\nbo") == CommandResult {
+      exit_code: 1,
+      stdout: summary + "\"bo\" has 0 cents, in row 3.\n",
+      stderr: "There's no account \"Ann\". Type help for the commands.\n",
+    }
+  })
+}
+
+fn screen(app: HostProcess) -> Text {
+  var pane = tui.Pane.new(120, 60, 0)
+  _ = pane.push(app.terminal_output().bytes)
+  pane.frame(0).text()
+}
+
+// Types the keys, and waits for the screen to show the text.
+fn press(app: HostProcess, keys: Str, expected: Str) {
+  app.type_text(keys)
+  expect becomes_true(1s, () => screen(app).contains(expected))
+}
+
+test "on a terminal, Ctrl-C drops a line, Up recalls one and Ctrl-D leaves" with scenarios {
+  with_ledger(() => {
+    app = start_command("ledger.csv", has_terminal: true)
+    press(app, "", "sumtree>")
+    press(app, "bo\u{3}ann\r", "has 1,200 cents")
+    press(app, "\u{1b}[A\r", "in row 2.\nsumtree> ann\n\"ann\" has")
+    app.type_text("\u{4}")
+    expect app.wait_for_exit(1s) == 0
   })
 }

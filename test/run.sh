@@ -20,7 +20,7 @@ expect_text() {
 
 printf 'account,balance\nann,1200\nbo,34\n' > ledger.csv
 expect_exit 0 "$PROGRAM" ledger.csv
-expect_text out '1234 cents'
+expect_text out '1,234 cents'
 
 printf 'ann,1200\nbo,-34\n' > negative.csv
 expect_exit 1 "$PROGRAM" negative.csv

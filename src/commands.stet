@@ -1,0 +1,36 @@
+// What a line that's typed at the prompt asks for.
+import unicode
+
+pub type Command = nothing | lookup(Text) | root | help | quit | needs_account
+
+pub const help = """
+  ACCOUNT          look up an account
+  lookup ACCOUNT   the same, for an identifier that looks like a command
+  root             show the ledger's total and the root to publish
+  help             show this list
+  quit             leave, as Ctrl-D does
+  """
+
+pub fn parse(line: Str) -> Command {
+  whole = unicode.trim(line)
+  (word, rest) = whole.cut(' ')
+  argument = unicode.trim(rest else "")
+  match (word, argument) {
+    ("", _) => :nothing
+    ("root", "") => :root
+    ("help", "") => :help
+    ("quit", "") => :quit
+    ("lookup", "") => :needs_account
+    ("lookup", _) => :lookup(argument)
+    else => :lookup(whole)
+  }
+}
+
+test parse {
+  " \t"          => :nothing
+  " quit "       => :quit
+  "Cy & Co"      => :lookup("Cy & Co")
+  "root beer"    => :lookup("root beer")
+  "lookup  quit" => :lookup("quit")
+  "lookup"       => :needs_account
+}

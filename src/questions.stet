@@ -1,0 +1,40 @@
+// Asks the user for lines: with a line editor on a terminal, and otherwise from standard input.
+import io
+import screen_io
+import terminal
+import extra/prompt
+
+// `interrupted` is Ctrl-C, and `ended` is Ctrl-D or the end of the input.
+pub type Reply = line(Text) | interrupted | ended
+
+pub type Questions { editor: prompt.Input?, input: io.Reader }
+
+pub fn Questions.new() -> Questions {
+  editor = if Terminal.is_terminal(:input) { some(prompt.Input.new("", [])) } else { none }
+  Questions { editor, input: io.stdin() }
+}
+
+pub fn Questions.ask(edit self, label: Str) -> Reply {
+  if edit @editor is some(editor) {
+    { return edit_line(edit editor, label) } catch terminal.NoTerminal(_) {}
+  }
+
+  @editor = none
+  @read_plain_line(label)
+}
+
+fn edit_line(edit editor: prompt.Input, label: Str) -> Reply {
+  editor.label = prompt.Input.new(label, []).label
+  match terminal.prompt(screen => with screen_io.ScreenIo = screen { editor.read() }) {
+    :text(typed) => :line(typed)
+    :interrupted => :interrupted
+    :eof => :ended
+  }
+}
+
+// A terminal that can't be drawn on still shows the label, but a pipe's output has only answers.
+fn Questions.read_plain_line(edit self, label: Str) -> Reply {
+  if Terminal.is_terminal(:input) { io.print_error(label) }
+  line = @input.read_line() else return :ended
+  :line(line.utf8_lossy())
+}
