@@ -1,4 +1,4 @@
-// sumtree LEDGER [--secret FILE]
+// sumtree LEDGER [--secret FILE] [--out FOLDER]
 import cli
 import io
 import system
@@ -11,18 +11,25 @@ import ./session
 data Options {
   ledger: cli.File,        // a CSV file whose rows are account,balance, with balances in cents
   secret_file: cli.File?,  // the secret that hides balances, made if it's missing (sumtree.secret)
+  out: cli.File?,          // where proofs are exported (exports)
 }
 
-Options is cli.Cli { ledger as "LEDGER", secret_file as "--secret FILE" }
+Options is cli.Cli {
+  ledger as "LEDGER", secret_file as "--secret FILE", out as "--out FOLDER"
+}
 
 fn Options.secret_path(self) -> Path {
   if @secret_file is some(file) { file.path() } else { "sumtree.secret" }
 }
 
+fn Options.export_folder(self) -> Path {
+  if @out is some(folder) { folder.path() } else { "exports" }
+}
+
 fn run(options: Options) -> u8 {
   ledger = ledger_csv.read(io.read(options.ledger.path()))
   audit = Audit.of(ledger, secret_file.load(options.secret_path()))
-  if session.run(audit) { 0 } else { 1 }
+  if session.run(audit, options.export_folder()) { 0 } else { 1 }
 }
 
 fn report_refusal(refused: ledger_csv.Refused) -> u8 {

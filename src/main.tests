@@ -108,6 +108,55 @@ test "the session goes on after an unknown account, and exits with 1" with scena
   })
 }
 
+// The line that `proof` prints, with its line break.
+fn printed_proof(account: Str) -> Text {
+  run_command("ledger.csv", input: "proof {account}").stdout.trim_prefix(summary)
+}
+
+test "an export holds the account's proof" with scenarios {
+  with_ledger(() => {
+    expect printed_proof("ann").starts_with(`{"account":"ann","balance":1200,`)
+    expect run_command("ledger.csv", input: "export ann\nYes\n")
+      == CommandResult { stdout: summary + "Saved exports/ann.json.\n" }
+    expect read_file("exports/ann.json") == printed_proof("ann")
+
+    _ = run_command("ledger.csv --out q1", input: "export Cy & Co/EU\ny\n")
+    expect read_file("q1/Cy%20%26%20Co%2FEU.json") == printed_proof("Cy & Co/EU")
+  })
+}
+
+test "nothing is saved or replaced without a yes" with scenarios {
+  with_ledger(() => {
+    answer = each("", "\n", "n\n", "yesterday\n")
+    write_file("exports/bo.json", "old")
+    for account in ["ann", "bo"] {
+      expect run_command("ledger.csv", input: "export {account}\n{answer}")
+        == CommandResult { stdout: summary + "Nothing was saved.\n" }
+    }
+
+    expect read_file("exports/ann.json") is none
+    expect read_file("exports/bo.json") == "old"
+  })
+}
+
+test "whatever fails, an export is the old file or the whole proof" with scenarios {
+  with_ledger(() => {
+    write_file("exports/ann.json", "old")
+    run = simulate(() => run_command("ledger.csv", input: "export ann\ny\n"))
+    is_saved = read_file("exports/ann.json") == printed_proof("ann")
+    expect is_saved or (read_file("exports/ann.json") == "old" and not run.stdout.contains("Saved"))
+  })
+}
+
+test "a failed export is reported, and the session goes on" with scenarios {
+  with_ledger(() => {
+    write_file("exports", "a file")
+    run = run_command("ledger.csv", input: "export ann\ny\nroot\n")
+    expect run.exit_code == 1 and run.stdout == summary + summary
+    expect run.stderr.starts_with("The export failed:")
+  })
+}
+
 fn screen(app: HostProcess) -> Text {
   var pane = tui.Pane.new(120, 60, 0)
   _ = pane.push(app.terminal_output().bytes)
@@ -128,5 +177,21 @@ test "on a terminal, Ctrl-C drops a line, Up recalls one and Ctrl-D leaves" with
     press(app, "\u{1b}[A\r", "in row 2.\nsumtree> ann\n\"ann\" has")
     app.type_text("\u{4}")
     expect app.wait_for_exit(1s) == 0
+  })
+}
+
+test "a file that appears while the question is open is only replaced after another"
+    with scenarios {
+  with_ledger(() => {
+    app = start_command("ledger.csv", has_terminal: true)
+    press(app, "export ann\r", `Save the proof for "ann" as exports/ann.json?`)
+    write_file("exports/ann.json", "theirs")
+    press(app, "y\r", "The export failed")
+    press(app, "export ann\r", "exports/ann.json exists. Replace it")
+    press(app, "\u{3}", "Nothing was saved.")
+    expect read_file("exports/ann.json") == "theirs"
+
+    press(app, "export ann\ry\r", "Saved exports/ann.json.")
+    expect read_file("exports/ann.json") == printed_proof("ann")
   })
 }

@@ -23,6 +23,22 @@ pub fn Questions.ask(edit self, label: Str) -> Reply {
   @read_plain_line(label)
 }
 
+// Anything but a yes is a no, including Ctrl-C and the end of the input.
+pub fn Questions.confirm(edit self, question: Str) -> Bool {
+  if @editor is not none {
+    { return confirm_on_terminal(question) } catch terminal.NoTerminal(_) {}
+  }
+
+  :line(answer) = @read_plain_line("{question} [y/N]") else return false
+  answer.trim().lower_ascii() is "y" | "yes"
+}
+
+fn confirm_on_terminal(question: Str) -> Bool {
+  terminal.prompt(screen => with screen_io.ScreenIo = screen {
+    prompt.confirm(question, false) catch screen_io.Interrupted(_) { false }
+  })
+}
+
 fn edit_line(edit editor: prompt.Input, label: Str) -> Reply {
   editor.label = prompt.Input.new(label, []).label
   match terminal.prompt(screen => with screen_io.ScreenIo = screen { editor.read() }) {

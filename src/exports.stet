@@ -1,0 +1,56 @@
+// Saves an account's proof in a file, if the user agrees.
+import codec
+import io
+import sha256
+import ./formats
+import ./inclusion { Proof }
+import ./questions { Questions }
+
+const kept_in_names =
+  ascii_set_where(c => c is 'a'..='z' | 'A'..='Z' | '0'..='9' | '-' | '_' | '.' | '@')
+
+// Most disks allow 255 bytes in a name.
+const max_stem_size = 200
+
+// Returns where the proof was saved, or none if the user didn't agree.
+pub fn save_proof(edit questions: Questions, folder: Path, issued: Proof) -> Path? {
+  claim before io.save(_, _, _) { last Questions.confirm returned true }
+  claim before io.save_new(_, _, _) { last Questions.confirm returned true }
+  claim never uses files except [files.read, io.make_folders, io.save, io.save_new]
+
+  path: Path = "{folder}/{file_name(issued.account)}"
+  is_replacing = io.exists(path)
+  question = if is_replacing {
+    "{path} exists. Replace it with the proof for \"{issued.account}\"?"
+  } else {
+    "Save the proof for \"{issued.account}\" as {path}?"
+  }
+
+  if not questions.confirm(question) { return none }
+
+  io.make_folders(folder)
+  contents = "{formats.write_proof(issued)}\n"
+
+  // A file that appeared while the question was open isn't one that the user agreed to replace.
+  if is_replacing { io.save(path, contents) } else { io.save_new(path, contents) }
+  path
+}
+
+// A long name is cut short, and a hash keeps it apart from the others. No other name has a +.
+fn file_name(account: Str) -> Text {
+  stem = account.percent_encode(kept_in_names)
+  if stem.size <= max_stem_size { return "{stem}.json" }
+  digest = codec.hex(sha256.sha256(account))
+  "{stem.first_bytes(max_stem_size - digest.size - 1)}+{digest}.json"
+}
+
+test file_name {
+  "ann@example.com" => "ann@example.com.json"
+  "../a b/%ë"       => "..%2Fa%20b%2F%25%C3%AB.json"
+}
+
+test "long accounts get short names that differ" {
+  long = "é".repeat(300)
+  expect file_name(long).size == 205
+  expect file_name("{long}a") != file_name("{long}b")
+}
