@@ -6,6 +6,7 @@ pub type Command =
   | lookup(Text)
   | show_proof(Text)
   | export(Text)
+  | verify(pasted: Text)
   | root
   | help
   | quit
@@ -16,6 +17,7 @@ pub const help = """
   lookup ACCOUNT   the same, for an identifier that looks like a command
   proof ACCOUNT    print the account's inclusion proof
   export ACCOUNT   save that proof in a file, after asking
+  verify           check a pasted proof against a published root, asking for each
   root             show the ledger's total and the root to publish
   help             show this list
   quit             leave, as Ctrl-D does
@@ -34,8 +36,15 @@ pub fn parse(line: Str) -> Command {
     ("lookup", _) => :lookup(argument)
     ("proof", _) => :show_proof(argument)
     ("export", _) => :export(argument)
+    ("verify", _) => :verify(argument)
+    _ if looks_like_proof(whole) => :verify(whole)
     else => :lookup(whole)
   }
+}
+
+// A brace isn't enough, since some systems put braces around their identifiers.
+fn looks_like_proof(line: Str) -> Bool {
+  line == "\{" or (line.starts_with("\{") and line.has('"'))
 }
 
 test parse {
@@ -45,5 +54,8 @@ test parse {
   "root beer"      => :lookup("root beer")
   "lookup  quit"   => :lookup("quit")
   "export Cy & Co" => :export("Cy & Co")
+  "verify"         => :verify("")
+  `{"account":`    => :verify(`{"account":`)
+  "\{3F2504E0}"    => :lookup("\{3F2504E0}")
   "lookup"         => :needs_account
 }

@@ -1,4 +1,4 @@
-// sumtree LEDGER [--secret FILE] [--out FOLDER]
+// sumtree [LEDGER] [--secret FILE] [--out FOLDER]
 import cli
 import io
 import system
@@ -7,9 +7,10 @@ import ./ledger_csv
 import ./secret_file
 import ./session
 
-// Builds a Merkle sum tree from a ledger.
+// Builds a Merkle sum tree from a ledger, and issues and verifies inclusion proofs at a prompt.
+// Without a ledger, it only verifies.
 data Options {
-  ledger: cli.File,        // a CSV file whose rows are account,balance, with balances in cents
+  ledger: cli.File?,       // a CSV file whose rows are account,balance, with balances in cents
   secret_file: cli.File?,  // the secret that hides balances, made if it's missing (sumtree.secret)
   out: cli.File?,          // where proofs are exported (exports)
 }
@@ -26,10 +27,14 @@ fn Options.export_folder(self) -> Path {
   if @out is some(folder) { folder.path() } else { "exports" }
 }
 
+fn load_audit(options: Options) -> Audit? {
+  file = try options.ledger
+  ledger = ledger_csv.read(io.read(file.path()))
+  Audit.of(ledger, secret_file.load(options.secret_path()))
+}
+
 fn run(options: Options) -> u8 {
-  ledger = ledger_csv.read(io.read(options.ledger.path()))
-  audit = Audit.of(ledger, secret_file.load(options.secret_path()))
-  if session.run(audit, options.export_folder()) { 0 } else { 1 }
+  if session.run(load_audit(options), options.export_folder()) { 0 } else { 1 }
 }
 
 fn report_refusal(refused: ledger_csv.Refused) -> u8 {

@@ -1,4 +1,5 @@
 // These tests run the real main on a simulated machine.
+import json
 import tasks
 import extra/tui
 import server/scenarios {
@@ -157,6 +158,63 @@ test "a failed export is reported, and the session goes on" with scenarios {
   })
 }
 
+const ann_is_verified = """
+  Verified: "ann" is counted with 1,200 cents, in a total of 99,965 cents.
+  Root:     {root}
+
+  """
+
+test "a holder verifies a proof without the ledger, however it's pasted" with scenarios {
+  with_ledger(() => {
+    line = printed_proof("ann")
+    for pasted in ["verify\n{line}", "verify {line}", line, "{json.pretty(line.trim())}\n"] {
+      expect run_command("", input: "{pasted}{root}\n") == CommandResult { stdout: ann_is_verified }
+    }
+  })
+}
+
+test "the root that's typed counts, and Enter stands for the ledger's own" with scenarios {
+  with_ledger(() => {
+    line = printed_proof("ann")
+    expect run_command("ledger.csv", input: "{line}\n")
+      == CommandResult { stdout: summary + ann_is_verified }
+    expect run_command("ledger.csv", input: "{line}{root}0\n").exit_code == 1
+  })
+}
+
+fn expect_rejection(input: Str, reason: Str) {
+  expect run_command("", input: input)
+    == CommandResult { exit_code: 1, stderr: "NOT verified: {reason}\n" }
+}
+
+test "a proof that isn't verified says why, and exits with 1" with scenarios {
+  with_ledger(() => {
+    line = printed_proof("ann")
+    other_root = "it was changed, or it was issued from another root."
+    expect_rejection(line.replace(`"ann"`, `"bo"`) + root, other_root)
+    expect_rejection(line + root.replace(":99965", ":99964"), other_root)
+    expect_rejection(
+      line.replace(":1200,", ":1201,") + root,
+      "its shares don't add up to its balance.",
+    )
+    expect_rejection(
+      line.replace(":1200,", ":-1200,") + root,
+      `that isn't a proof: "balance": must be 0 to 9223372036854775807`,
+    )
+    expect_rejection("{line}\n", "a root is 64 hex digits, a colon and the total in cents.")
+    expect_rejection(line, "a proof and a root are needed.")
+  })
+}
+
+test "without a ledger, there's nothing to look up or export" with scenarios {
+  with_ledger(() => {
+    expect run_command("", input: each("ann", "proof ann", "export ann", "root")) == CommandResult {
+      exit_code: 1,
+      stderr: "There's no ledger. To load one, run: sumtree LEDGER\n",
+    }
+  })
+}
+
 fn screen(app: HostProcess) -> Text {
   var pane = tui.Pane.new(120, 60, 0)
   _ = pane.push(app.terminal_output().bytes)
@@ -193,5 +251,14 @@ test "a file that appears while the question is open is only replaced after anot
 
     press(app, "export ann\ry\r", "Saved exports/ann.json.")
     expect read_file("exports/ann.json") == printed_proof("ann")
+  })
+}
+
+test "a proof is pasted on a terminal" with scenarios {
+  with_ledger(() => {
+    app = start_command("", has_terminal: true)
+    press(app, "verify\r", "Proof:")
+    press(app, "\u{1b}[200~{printed_proof("ann")}\u{1b}[201~\r", "Published root:")
+    press(app, "{root}\r", ann_is_verified)
   })
 }

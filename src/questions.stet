@@ -3,6 +3,7 @@ import io
 import screen_io
 import terminal
 import extra/prompt
+import extra/tui
 
 // `interrupted` is Ctrl-C, and `ended` is Ctrl-D or the end of the input.
 pub type Reply = line(Text) | interrupted | ended
@@ -40,7 +41,7 @@ fn confirm_on_terminal(question: Str) -> Bool {
 }
 
 fn edit_line(edit editor: prompt.Input, label: Str) -> Reply {
-  editor.label = prompt.Input.new(label, []).label
+  editor.label = [tui.Run { text: label }]
   match terminal.prompt(screen => with screen_io.ScreenIo = screen { editor.read() }) {
     :text(typed) => :line(typed)
     :interrupted => :interrupted

@@ -1,31 +1,37 @@
 // The prompt, and what each command does.
 import io
+import json
 import printf
+import unicode
 import ./audit { Audit }
 import ./commands { Command }
 import ./exports
 import ./formats
 import ./inclusion { Proof }
+import ./node { Node }
 import ./questions { Questions }
 
-// A command couldn't be done. The session goes on.
+// Without an audit, a session can only verify proofs, as an account holder does.
+type Session { audit: Audit?, export_folder: Path, questions: Questions }
+
+// A command couldn't be done, or a proof wasn't verified. The session goes on.
 data Unmet { message: Text }
 
-// Returns true if every command was done.
-pub fn run(audit: Audit, export_folder: Path) -> Bool {
-  var questions = Questions.new(), is_all_done = true
-  print_root(audit)
+// Returns true if every command was done, and every proof was verified.
+pub fn run(take audit: Audit?, export_folder: Path) -> Bool {
+  var session = Session { audit, export_folder, questions: Questions.new() }, is_all_done = true
+  if session.audit is some(loaded) { print_root(loaded) }
   if Terminal.is_terminal(:input) { Console.print("Type help for the commands.") }
 
   loop {
-    command = match questions.ask("sumtree> ") {
+    command = match session.questions.ask("sumtree> ") {
       :line(line) => commands.parse(line)
       :interrupted => continue
       :ended => break
     }
 
     if command is :quit { break }
-    perform(edit questions, command, audit, export_folder) catch Unmet(unmet) {
+    session.perform(command) catch Unmet(unmet) {
       io.print_error(printf.replace_control_chars(unmet.message))
       is_all_done = false
     }
@@ -34,16 +40,21 @@ pub fn run(audit: Audit, export_folder: Path) -> Bool {
   is_all_done
 }
 
-fn perform(edit questions: Questions, command: Command, audit: Audit, export_folder: Path) {
+fn Session.perform(edit self, command: Command) {
   match command {
     :nothing | :quit => {}
-    :lookup(account) => look_up(audit, account)
-    :show_proof(account) => Console.print(formats.write_proof(proof_for(audit, account)))
-    :export(account) => export(edit questions, export_folder, proof_for(audit, account))
-    :root => print_root(audit)
+    :lookup(account) => look_up(@loaded(), account)
+    :show_proof(account) => Console.print(formats.write_proof(proof_for(@loaded(), account)))
+    :export(account) => @export(account)
+    :verify(pasted) => @verify(pasted)
+    :root => print_root(@loaded())
     :help => Console.print(commands.help)
     :needs_account => fail Unmet { message: "That command needs an account after it." }
   }
+}
+
+fn Session.loaded(self) -> read Audit {
+  @audit else fail Unmet { message: "There's no ledger. To load one, run: sumtree LEDGER" }
 }
 
 fn print_root(audit: Audit) {
@@ -62,13 +73,63 @@ fn proof_for(audit: Audit, account: Str) -> Proof {
   audit.proof_for(account) else fail no_such_account(account)
 }
 
-fn export(edit questions: Questions, folder: Path, issued: Proof) {
-  saved = exports.save_proof(edit questions, folder, issued) catch io.Error(e) {
+fn Session.export(edit self, account: Str) {
+  issued = proof_for(@loaded(), account)
+  saved = exports.save_proof(edit @questions, @export_folder, issued) catch io.Error(e) {
     fail Unmet { message: "The export failed: {e}" }
   }
 
   Console.print(if saved is some(path) { "Saved {path}." } else { "Nothing was saved." })
 }
+
+// Both questions are asked before either answer is judged, so that a script's later lines are never
+// taken for something else.
+fn Session.verify(edit self, pasted: Str) {
+  claim before print_verified(shown, root) { shown.verify(root) == :verified }
+
+  var text = if pasted.is_empty() { @answer_to("Proof: ") } else { "{pasted}" }
+  while formats.is_unfinished(text) {
+    more = @answer_to("  ... ")
+    if more.is_empty() { break }
+    text.add("\n{more}")
+  }
+
+  root = @ask_for_root()
+  shown = formats.read_proof(text) catch json.Error(e) {
+    fail not_verified("that isn't a proof: {e}")
+  }
+
+  match shown.verify(root) {
+    :verified => print_verified(shown, root)
+    :shares_differ_from_balance => fail not_verified("its shares don't add up to its balance.")
+    :sum_too_large => fail not_verified("its sums are too large.")
+    :other_root => fail not_verified("it was changed, or it was issued from another root.")
+  }
+}
+
+fn Session.ask_for_root(edit self) -> Node {
+  hint = if @audit is none { "" } else { " (Enter for this ledger's)" }
+  answer = @answer_to("Published root{hint}: ")
+  if answer.is_empty() and @audit is some(audit) { return audit.root }
+  formats.read_root(answer)
+    else fail not_verified("a root is 64 hex digits, a colon and the total in cents.")
+}
+
+fn Session.answer_to(edit self, label: Str) -> Text {
+  :line(answer) = @questions.ask(label) else fail not_verified("a proof and a root are needed.")
+  unicode.trim(answer)
+}
+
+// The account is the sender's text, so it's quoted in a way that it can't break out of.
+fn print_verified(shown: Proof, root: Node) {
+  account = printf.replace_control_chars(json.quote(shown.account))
+  Console.print(
+    "Verified: {account} is counted with {cents(shown.balance)}, in a total of {cents(root.sum)}."
+  )
+  Console.print("Root:     {formats.write_root(root)}")
+}
+
+fn not_verified(reason: Str) -> Unmet { Unmet { message: "NOT verified: {reason}" } }
 
 fn no_such_account(account: Str) -> Unmet {
   Unmet { message: "There's no account \"{account}\". Type help for the commands." }
