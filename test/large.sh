@@ -1,0 +1,17 @@
+#!/bin/sh
+# Audits a million accounts with the built program, $PROGRAM, and then refuses as many bad rows.
+set -eu
+
+awk 'BEGIN { for (i = 1; i <= 1000000; i++) print "account-" i "," i }' > ledger.csv
+printf 'export account-765432\ny\n' | "$PROGRAM" ledger.csv > out
+grep -qF 'Total:    500,000,500,000 cents' out
+root=$(sed -n 's/^Root: *//p' out)
+
+{ cat exports/account-765432.json; echo "$root"; } | "$PROGRAM" > out
+grep -qF 'Verified: "account-765432" is counted with 765,432 cents' out
+
+cat ledger.csv ledger.csv > twice.csv
+code=0
+"$PROGRAM" twice.csv < /dev/null 2> err || code=$?
+[ "$code" = 1 ]
+[ "$(grep -c 'is already in row' err)" = 1000000 ]
