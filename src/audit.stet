@@ -34,6 +34,7 @@ pub fn Audit.of(take ledger: Ledger, key: Secret) -> Audit {
   proof halves_add_up(left_leaves, right_leaves, ledger.rows)
   left = Half.of(left_leaves)
   right = Half.of(right_leaves)
+  prove left.tree.top.sum + right.tree.top.sum == ledger.total  // So the panic can't happen.
   root = parent(left.tree.top, right.tree.top) else panic("a ledger's total fits")
   Audit { ledger, root, splits, left, right }
 }

@@ -46,6 +46,7 @@ pub fn Tree.of(leaves: [Node]) -> Tree {
   middle = leaves.size / 2
   left = Tree.of(leaves[..middle])
   right = Tree.of(leaves[middle..])
+  prove left.top.sum + right.top.sum <= max_cents  // So the panic can't happen.
   top = parent(left.top, right.top) else panic("the total of the leaves fits")
   Tree { top, leaf_count: leaves.size, below: :children(left, right) }
 }
