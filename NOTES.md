@@ -5,8 +5,9 @@
   proof is a neighbor's whole balance, which SPEC.md rules out. So each balance is split at random
   into two shares, one in each half of the tree, and a proof shows only nameless shares and sums of
   them. Those still say something: a share is a lower bound on somebody's balance, a very large
-  account stands out in the sums, and with two accounts the total gives the other away. Hiding that
-  too takes range proofs in place of the plain sums that SPEC.md asks for.
+  account stands out in the sums, among a handful of accounts a holder can guess which shares belong
+  together, and with two the total gives the other away. A balance of 0 or 1 cent can't be split
+  into smaller shares. Hiding all that takes range proofs in place of SPEC.md's plain sums.
 - **Are `Ann` and `ann` a repeated account?** Taken as no, since some identifiers are
   case-sensitive. Both are then counted in the total, so no liability is lost.
 
@@ -18,5 +19,17 @@
    at fault.
 4. My proof shows my whole balance, and verifies against the root that it was issued from.
 5. A proof with any amount or sibling changed doesn't verify.
-6. My proof doesn't give me anyone else's identifier or balance.
+6. My proof doesn't give me anyone else's identifier or balance, within the first question's limits.
 7. No proof is saved, and no file is replaced, unless I said yes.
+
+## Other rules
+- Rows are numbered by their line in the file, counting the header and blank lines.
+- Spaces around a cell are dropped. An identifier can't be blank or hold a control character.
+- A balance of 0 is allowed, and gets a proof. One such as `12.50` is refused.
+- The order of the rows doesn't change the root.
+- One secret can serve many ledgers. A damaged one is reported, and never replaced.
+- The secret and the exports can be read only by the user who made them.
+- An export's name is the percent-encoded identifier, cut short with a hash if it's very long.
+- Declining an export isn't a failure. In a pipe, the line after `export` is its answer.
+- A proof doesn't carry its root. With a ledger loaded, an empty root means that ledger's.
+- A pasted proof may be spread over several lines, and a blank line ends an unfinished one.
