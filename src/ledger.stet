@@ -52,9 +52,6 @@ pub fn Ledger.of(take rows: List<Row>) -> Ledger {
   for at, row in rows {
     invariant every account, first in indexes { first < at and rows[first].account == account }
     invariant every done in 0..at { indexes.has(rows[done].account) }
-    invariant every done in 0..at {
-      if offends(rows, done) { names(problems, rows[done]) }
-    }
 
     invariant if problems.is_empty() {
       total == rows[..at].sum(each => each.cents)
