@@ -22,6 +22,11 @@ pub type Audit {
       and @left.has_leaf(at, leaf_for(row.account, @splits[at].left))
       and @right.has_leaf(at, leaf_for(row.account, @splits[at].right))
   }
+  claim every at, row in @ledger.rows {
+    if row.cents >= 2 {
+      @splits[at].left.cents < row.cents and @splits[at].right.cents < row.cents
+    }
+  }
 
 pub fn Audit.of(take ledger: Ledger, key: Secret) -> Audit {
   claim result.ledger.rows == old ledger.rows

@@ -40,6 +40,7 @@ pub fn Ledger.of(take rows: List<Row>) -> Ledger {
       and given.sum(row => row.cents) <= max_cents
       and every at in 0..given.size { not offends(given, at) })
   claim if succeeds { result.rows == given }
+  claim if fails Refusal.empty { given.size == 0 }
   claim if fails Refusal.unsound(problems) {
     every at in 0..given.size {
       if offends(given, at) { names(problems, given[at]) }
