@@ -11,7 +11,10 @@ import ./tree { Sibling, climb }
 // `path` leads from the share's leaf to the top of its half.
 pub data Share { cents: Cents, salt: Hash, path: List<Sibling> }
 
-pub data Proof is Json { account: Text, balance: Cents, left: Share, right: Share }
+pub data Proof { account: Text, balance: Cents, left: Share, right: Share }
+
+// Holders keep their proofs, so later versions have to read them.
+pub Proof is Json { is_saved = true }
 
 pub type Verdict = verified | shares_differ_from_balance | sum_too_large | other_root
 
