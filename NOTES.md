@@ -30,6 +30,7 @@
 - One secret can serve many ledgers. A damaged one is reported, and never replaced.
 - The secret and the exports can be read only by the user who made them.
 - An export's name is the percent-encoded identifier, cut short with a hash if it's very long.
-- Declining an export isn't a failure. In a pipe, the line after `export` is its answer.
+- Declining an export isn't a failure. In a pipe, the line after `export` is its answer, even if
+  the export can't be made.
 - A proof doesn't carry its root. With a ledger loaded, an empty root means that ledger's.
 - A pasted proof may be spread over several lines, and a blank line ends an unfinished one.

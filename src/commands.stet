@@ -5,7 +5,7 @@ pub type Command =
   | nothing
   | lookup(Text)
   | show_proof(Text)
-  | export(Text)
+  | export(Text)  // Even with no account, since in a pipe an answer follows it.
   | verify(pasted: Text)
   | root
   | help
@@ -32,7 +32,7 @@ pub fn parse(line: Str) -> Command {
     ("root", "") => :root
     ("help", "") => :help
     ("quit", "") => :quit
-    ("lookup" | "proof" | "export", "") => :needs_account
+    ("lookup" | "proof", "") => :needs_account
     ("lookup", _) => :lookup(argument)
     ("proof", _) => :show_proof(argument)
     ("export", _) => :export(argument)
@@ -54,6 +54,7 @@ test parse {
   "root beer"      => :lookup("root beer")
   "lookup  quit"   => :lookup("quit")
   "export Cy & Co" => :export("Cy & Co")
+  "export"         => :export("")
   "verify"         => :verify("")
   `{"account":`    => :verify(`{"account":`)
   "\{3F2504E0}"    => :lookup("\{3F2504E0}")

@@ -19,7 +19,11 @@ pub fn save_proof(edit questions: Questions, folder: Path, issued: Proof) -> Pat
   claim never uses files except [files.read, io.make_folders, io.save, io.save_new]
 
   path: Path = "{folder}/{file_name(issued.account)}"
-  is_replacing = io.exists(path)
+  is_replacing = io.exists(path) catch e {
+    questions.skip_answer()
+    fail e
+  }
+
   question = if is_replacing {
     "{path} exists. Replace it with the proof for \"{issued.account}\"?"
   } else {

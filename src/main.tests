@@ -3,8 +3,10 @@ import json
 import tasks
 import extra/tui
 import server/scenarios {
-  CommandResult, HostProcess, becomes_true, read_file, run_command, start_command, write_file,
+  CommandResult, HostProcess, becomes_true, main_host, read_file, run_command, start_command,
+  write_file,
 }
+import ./commands
 
 const sample = "account,balance\nann,1200\nbo,0\nCy & Co/EU,98765\n"
 const sample_secret = "00112233445566778899aabbccddeeff00112233445566778899aabbccddeeff\n"
@@ -140,6 +142,38 @@ test "nothing is saved or replaced without a yes" with scenarios {
   })
 }
 
+test "in a pipe, the line after an export that can't be made is still its answer" with scenarios {
+  with_ledger(() => {
+    // If the answer were run as a command, it would print a balance, end the session or fail.
+    answer = each("y", "ann", "quit")
+    expect run_command("ledger.csv", input: "export nobody\n{answer}\nroot\n") == CommandResult {
+      exit_code: 1,
+      stdout: summary + summary,
+      stderr: "There's no account \"nobody\". Type help for the commands.\n",
+    }
+
+    expect run_command("ledger.csv", input: "export\n{answer}\nroot\n") == CommandResult {
+      exit_code: 1,
+      stdout: summary + summary,
+      stderr: "That command needs an account after it.\n",
+    }
+
+    expect run_command("", input: "export ann\n{answer}\nhelp\n") == CommandResult {
+      exit_code: 1,
+      stdout: "{commands.help}\n",
+      stderr: "There's no ledger. To load one, run: sumtree LEDGER\n",
+    }
+
+    write_file("exports/bo.json", "old")
+    main_host().edit_disk(disk => { disk.denied = ["exports/ann.json"] })
+    expect run_command("ledger.csv", input: "export ann\n{answer}\nroot\n") == CommandResult {
+      exit_code: 1,
+      stdout: summary + summary,
+      stderr: "The export failed: \"exports/ann.json\": access is denied\n",
+    }
+  })
+}
+
 test "whatever fails, an export is the old file or the whole proof" with scenarios {
   with_ledger(() => {
     write_file("exports/ann.json", "old")
@@ -235,6 +269,14 @@ test "on a terminal, Ctrl-C drops a line, Up recalls one and Ctrl-D leaves" with
     press(app, "\u{1b}[A\r", "in row 2.\nsumtree> ann\n\"ann\" has")
     app.type_text("\u{4}")
     expect app.wait_for_exit(1s) == 0
+  })
+}
+
+test "on a terminal, an export that can't be made waits for no answer" with scenarios {
+  with_ledger(() => {
+    app = start_command("ledger.csv", has_terminal: true)
+    press(app, "export nobody\r", `There's no account "nobody".`)
+    press(app, "ann\r", "has 1,200 cents")
   })
 }
 

@@ -34,6 +34,12 @@ pub fn Questions.confirm(edit self, question: Str) -> Bool {
   answer.trim().lower_ascii() is "y" | "yes"
 }
 
+// Call this in place of `confirm` if the question can't be asked after all. A script has already
+// written its answer, which would otherwise be run as a command.
+pub fn Questions.skip_answer(edit self) {
+  if not Terminal.is_terminal(:input) { _ = @input.read_line() }
+}
+
 fn confirm_on_terminal(question: Str) -> Bool {
   terminal.prompt(screen => with screen_io.ScreenIo = screen {
     prompt.confirm(question, false) catch screen_io.Interrupted(_) { false }

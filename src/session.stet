@@ -49,7 +49,7 @@ fn Session.perform(edit self, command: Command) {
     :verify(pasted) => @verify(pasted)
     :root => print_root(@loaded())
     :help => Console.print(commands.help)
-    :needs_account => fail Unmet { message: "That command needs an account after it." }
+    :needs_account => fail needs_account()
   }
 }
 
@@ -74,12 +74,21 @@ fn proof_for(audit: Audit, account: Str) -> Proof {
 }
 
 fn Session.export(edit self, account: Str) {
-  issued = proof_for(@loaded(), account)
+  issued = @proof_to_export(account) catch unmet {
+    @questions.skip_answer()
+    fail unmet
+  }
+
   saved = exports.save_proof(edit @questions, @export_folder, issued) catch io.Error(e) {
     fail Unmet { message: "The export failed: {e}" }
   }
 
   Console.print(if saved is some(path) { "Saved {path}." } else { "Nothing was saved." })
+}
+
+fn Session.proof_to_export(self, account: Str) -> Proof {
+  if account.is_empty() { fail needs_account() }
+  proof_for(@loaded(), account)
 }
 
 // Both questions are asked before either answer is judged, so that a script's later lines are never
@@ -130,6 +139,8 @@ fn print_verified(shown: Proof, root: Node) {
 }
 
 fn not_verified(reason: Str) -> Unmet { Unmet { message: "NOT verified: {reason}" } }
+
+fn needs_account() -> Unmet { Unmet { message: "That command needs an account after it." } }
 
 fn no_such_account(account: Str) -> Unmet {
   Unmet { message: "There's no account \"{account}\". Type help for the commands." }
