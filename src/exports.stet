@@ -14,9 +14,9 @@ const max_stem_size = 200
 
 // Returns where the proof was saved, or none if the user didn't agree.
 pub fn save_proof(edit questions: Questions, folder: Path, issued: Proof) -> Path? {
-  claim before io.save(_, _, _) { last Questions.confirm returned true }
+  claim before io.save_private(_, _) { last Questions.confirm returned true }
   claim before io.save_new(_, _, _) { last Questions.confirm returned true }
-  claim never uses files except [files.read, io.make_folders, io.save, io.save_new]
+  claim never uses files except [files.read, io.make_folders, io.save_private, io.save_new]
 
   path: Path = "{folder}/{file_name(issued.account)}"
   is_replacing = io.exists(path) catch e {
@@ -36,7 +36,8 @@ pub fn save_proof(edit questions: Questions, folder: Path, issued: Proof) -> Pat
   contents = "{formats.write_proof(issued)}\n"
 
   // A file that appeared while the question was open isn't one that the user agreed to replace.
-  if is_replacing { io.save(path, contents) } else { io.save_new(path, contents) }
+  // A plain `save` would keep the old file's permissions.
+  if is_replacing { io.save_private(path, contents) } else { io.save_new(path, contents) }
   path
 }
 

@@ -18,9 +18,25 @@ expect_text() {
   grep -qF -- "$2" "$1" || { echo "expected '$2' in $1, but got: $(cat "$1")"; exit 1; }
 }
 
+expect_mode() {
+  mode=$(ls -ld "$1" | cut -c 1-10)
+  [ "$mode" = "$2" ] || { echo "expected $1 to be $2, but it's $mode"; exit 1; }
+}
+
 printf 'account,balance\nann,1200\nbo,34\n' > ledger.csv
 expect_exit 0 "$PROGRAM" ledger.csv
 expect_text out '1,234 cents'
+
+# The secret and the exports are private whatever the umask, even in place of a file that wasn't.
+umask 000
+rm sumtree.secret
+printf 'export ann\ny\n' | expect_exit 0 "$PROGRAM" ledger.csv
+echo old > exports/bo.json
+printf 'export bo\ny\n' | expect_exit 0 "$PROGRAM" ledger.csv
+expect_mode sumtree.secret -rw-------
+expect_mode exports drwx------
+expect_mode exports/ann.json -rw-------
+expect_mode exports/bo.json -rw-------
 
 printf 'ann,1200\nbo,-34\n' > negative.csv
 expect_exit 1 "$PROGRAM" negative.csv
