@@ -16,6 +16,7 @@ const max_stem_size = 200
 pub fn save_proof(edit questions: Questions, folder: Path, issued: Proof) -> Path? {
   claim before io.save_private(_, _) { last Questions.confirm returned true }
   claim before io.save_new(_, _, _) { last Questions.confirm returned true }
+  claim before io.make_folders(_, _) { last Questions.confirm returned true }
   claim never uses files except [files.read, io.make_folders, io.save_private, io.save_new]
 
   path: Path = "{folder}/{file_name(issued.account)}"

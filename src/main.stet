@@ -3,9 +3,13 @@ import cli
 import io
 import system
 import ./audit { Audit }
+import ./exports
 import ./ledger_csv
 import ./secret_file
 import ./session
+
+// Each of these has its own claims on when it writes.
+claim never uses files except [files.read, exports.save_proof, secret_file.load]
 
 // Builds a Merkle sum tree from a ledger, and issues and verifies inclusion proofs at a prompt.
 // Without a ledger, it only verifies.

@@ -272,6 +272,20 @@ test "on a terminal, Ctrl-C drops a line, Up recalls one and Ctrl-D leaves" with
   })
 }
 
+test "on a terminal, nothing is saved or replaced without a yes" with scenarios {
+  with_ledger(() => {
+    keys = each("\r", "n\r", "\u{3}", "\u{4}")
+    write_file("exports/bo.json", "old")
+    app = start_command("ledger.csv", has_terminal: true)
+    press(app, "export {each("ann", "bo")}\r", "[y/N]")
+    press(app, keys, "Nothing was saved.")
+    app.type_text("quit\r")
+    expect app.wait_for_exit(1s) == 0
+    expect read_file("exports/ann.json") is none
+    expect read_file("exports/bo.json") == "old"
+  })
+}
+
 test "on a terminal, an export that can't be made waits for no answer" with scenarios {
   with_ledger(() => {
     app = start_command("ledger.csv", has_terminal: true)

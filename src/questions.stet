@@ -26,12 +26,22 @@ pub fn Questions.ask(edit self, label: Str) -> Reply {
 
 // Anything but a yes is a no, including Ctrl-C and the end of the input.
 pub fn Questions.confirm(edit self, question: Str) -> Bool {
+  claim before prompt.confirm(_, on_enter) { on_enter == false }
+  claim if succeeds and result {
+    prompt.confirm returned true
+      or (last io.Reader.read_line returned some(line) and is_yes(line.utf8_lossy()))
+  }
+
   if @editor is not none {
     { return confirm_on_terminal(question) } catch terminal.NoTerminal(_) {}
   }
 
   :line(answer) = @read_plain_line("{question} [y/N]") else return false
   answer.trim().lower_ascii() is "y" | "yes"
+}
+
+spec fn is_yes(answer: Str) -> Bool {
+  answer.trim().lower_ascii() == "y" or answer.trim().lower_ascii() == "yes"
 }
 
 // Call this in place of `confirm` if the question can't be asked after all. A script has already

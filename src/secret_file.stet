@@ -9,6 +9,8 @@ pub data Damaged {}
 // Makes a secret if there's no file. One that exists is never replaced, even if it's damaged or
 // another run has just made it, since a root may have been published from it.
 pub fn load(path: Path) -> Secret {
+  claim never uses files except [files.read, io.save_new]
+
   if not io.exists(path) {
     create(path) catch io.Error { reason: :exists, .. } {}
   }
