@@ -10,6 +10,15 @@ pub data Damaged {}
 // another run has just made it, since a root may have been published from it.
 pub fn load(path: Path) -> Secret {
   claim never uses files except [files.read, io.save_new]
+  claim before io.save_new(_, saved, _) {
+    any Random.bytes(count) returned drawn { count == 32 and saved == "{codec.hex(drawn)}\n".bytes }
+  }
+
+  claim if succeeds {
+    any io.read(from, _) returned saved {
+      from == path and formats.read_hash(saved.trim()) == result
+    }
+  }
 
   if not io.exists(path) {
     create(path) catch io.Error { reason: :exists, .. } {}
