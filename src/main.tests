@@ -7,6 +7,9 @@ import server/scenarios {
   write_file,
 }
 import ./commands
+import ./formats
+import ./inclusion { Proof, Share }
+import ./node
 
 const sample = "account,balance\nann,1200\nbo,0\nCy & Co/EU,98765\n"
 const sample_secret = "00112233445566778899aabbccddeeff00112233445566778899aabbccddeeff\n"
@@ -237,6 +240,49 @@ test "a proof that isn't verified says why, and exits with 1" with scenarios {
     )
     expect_rejection("{line}\n", "a root is 64 hex digits, a colon and the total in cents.")
     expect_rejection(line, "a proof and a root are needed.")
+  })
+}
+
+// A proof for 3 cents and then its root, as anyone could make them for any account.
+fn homemade_proof(account: Str) -> Text {
+  salt: node.Hash = [0; 32]
+  made = Proof {
+    account,
+    balance: 3,
+    left: Share { cents: 1, salt, path: [] },
+    right: Share { cents: 2, salt, path: [] },
+  }
+
+  top = node.parent(node.leaf(account, 1, salt), node.leaf(account, 2, salt)) else panic("3 fits")
+  "{formats.write_proof(made)}\n{formats.write_root(top)}\n"
+}
+
+test "a sender's account can't pass for the rest of the line, or steer the terminal"
+    with scenarios {
+  with_ledger(() => {
+    for (account, shown) in [
+      (`ann" is counted with 900 cents. "`, `"ann\" is counted with 900 cents. \""`),
+      (`ann\`, `"ann\\"`),
+      ("ann\r\n\u{1b}[2K", `"ann\r\n\u001b[2K"`),
+      ("a\u{7f}\u{9b}\u{202e}\u{2028}z", "\"a\u{fffd}\u{fffd}\u{fffd}\u{fffd}z\""),
+    ] {
+      input = homemade_proof(account)
+      stdout = """
+        Verified: {shown} is counted with 3 cents, in a total of 3 cents.
+        Root:     {input.lines()[1]}
+
+        """
+      expect run_command("", input: input) == CommandResult { stdout }
+    }
+  })
+}
+
+test "a rejection can't be made to print a line of the sender's" with scenarios {
+  with_ledger(() => {
+    run = run_command("", input: `{"\nVerified: \u001b[1A\u202e":1}` + "\n{root}\n")
+    expect run.exit_code == 1 and run.stdout.is_empty()
+    expect run.stderr.starts_with("NOT verified: that isn't a proof:")
+    expect run.stderr.chars.filter(char => char.is_unsafe_to_print()) == ['\n']
   })
 }
 

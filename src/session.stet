@@ -94,7 +94,10 @@ fn Session.proof_to_export(self, account: Str) -> Proof {
 // Both questions are asked before either answer is judged, so that a script's later lines are never
 // taken for something else.
 fn Session.verify(edit self, pasted: Str) {
-  claim before print_verified(shown, root) { shown.verify(root) == :verified }
+  claim succeeds == print_verified called
+  claim before print_verified(_, root) {
+    last Session.ask_for_root returned asked and asked == root
+  }
 
   var text = if pasted.is_empty() { @answer_to("Proof: ") } else { "{pasted}" }
   while formats.is_unfinished(text) {
@@ -129,13 +132,21 @@ fn Session.answer_to(edit self, label: Str) -> Text {
   unicode.trim(answer)
 }
 
-// The account is the sender's text, so it's quoted in a way that it can't break out of.
 fn print_verified(shown: Proof, root: Node) {
-  account = printf.replace_control_chars(json.quote(shown.account))
+  proved require shown.verify(root) == :verified
+
+  account = quoted(shown.account)
   Console.print(
     "Verified: {account} is counted with {cents(shown.balance)}, in a total of {cents(root.sum)}."
   )
   Console.print("Root:     {formats.write_root(root)}")
+}
+
+// The account is the sender's text, so it's quoted in a way that it can't break out of.
+fn quoted(account: Str) -> Text {
+  claim every char in result.chars.remaining() { not char.is_unsafe_to_print() }
+
+  printf.replace_control_chars(json.quote(account))
 }
 
 fn not_verified(reason: Str) -> Unmet { Unmet { message: "NOT verified: {reason}" } }
