@@ -238,8 +238,23 @@ test "a proof that isn't verified says why, and exits with 1" with scenarios {
       line.replace(":1200,", ":-1200,") + root,
       `that isn't a proof: "balance": must be 0 to 9223372036854775807`,
     )
+    var huge = formats.read_proof(line)
+    huge.right.path[0].node.sum = Int.max_value()
+    expect_rejection("{formats.write_proof(huge)}\n{root}", "its sums are too large.")
     expect_rejection("{line}\n", "a root is 64 hex digits, a colon and the total in cents.")
     expect_rejection(line, "a proof and a root are needed.")
+  })
+}
+
+test "a blank line ends an unfinished proof, and the session goes on" with scenarios {
+  with_ledger(() => {
+    line = printed_proof("ann")
+    pasted = json.pretty(line.trim()).lines()
+    start = pasted[..each(1, 3, pasted.size - 1)].join("\n")
+    run = run_command("", input: "{start}\n{each("", " \t")}\n{root}\n{line}{root}\n")
+    expect run.exit_code == 1 and run.stdout == ann_is_verified
+    expect run.stderr.starts_with("NOT verified: that isn't a proof:")
+    expect run.stderr.lines().size == 1
   })
 }
 
