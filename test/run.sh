@@ -38,6 +38,26 @@ expect_mode exports drwx------
 expect_mode exports/ann.json -rw-------
 expect_mode exports/bo.json -rw-------
 
+# This is how README.md says to verify a file.
+verify_file() {
+  printf 'verify %s\n%s\n' "$(tr -d '\r\n' < "$1")" "$2" | "$PROGRAM"
+}
+
+root=$(sed -n 's/^Root: *//p' out)
+expect_exit 0 verify_file exports/bo.json "$root"
+expect_text out 'Verified: "bo" is counted with 34 cents'
+
+# A file can't answer the question about the root itself, or skip the check.
+echo 'bo,34' > forged.csv
+echo 'proof bo' | expect_exit 0 "$PROGRAM" forged.csv
+{ tail -n 1 out; sed -n 's/^Root: *//p' out; echo quit; } > forged.json
+echo quit > quit.json
+: > empty.json
+for file in forged.json quit.json empty.json; do
+  expect_exit 1 verify_file "$file" "$root"
+  expect_text err 'NOT verified'
+done
+
 printf 'ann,1200\nbo,-34\n' > negative.csv
 expect_exit 1 "$PROGRAM" negative.csv
 expect_text err 'row 2: "bo" has a negative balance'
