@@ -41,15 +41,39 @@ test "the largest total and the smallest balances are counted" {
   expect audit.proof_at(each(0..4)).verify(audit.root) == :verified
 }
 
-test "a sibling can't be flipped, dropped or added" {
-  audit = audit_of(distinct_balances(7))
-  issued = audit.proof_at(each(0..7))
-  for at, sibling in issued.left.path {
-    var flipped = copy issued, dropped = copy issued, added = copy issued
-    flipped.left.path[at].side = if sibling.side == :left { :right } else { :left }
-    _ = dropped.left.path.remove(at)
-    added.left.path.insert(at, tree.Sibling { ..sibling, node: Node { ..sibling.node, sum: 0 } })
-    for changed in [flipped, dropped, added] { expect changed.verify(audit.root) == :other_root }
+// Each path that differs from this one by a sibling that's flipped, dropped or added.
+fn reshaped(path: [tree.Sibling]) -> List<List<tree.Sibling>> {
+  var paths = List<List<tree.Sibling>>()
+  for at, sibling in path {
+    var flipped = copy path, dropped = copy path, added = copy path
+    flipped[at].side = if sibling.side == :left { :right } else { :left }
+    _ = dropped.remove(at)
+    added.insert(at, tree.Sibling { ..sibling, node: Node { ..sibling.node, sum: 0 } })
+    paths.append([flipped, dropped, added])
+  }
+
+  for side in tree.Side.all {
+    for at in 0..=path.size {
+      var padded = copy path
+      padded.insert(at, tree.Sibling { side, node: Node { sum: 0, hash: [0; 32] } })
+      paths.push(padded)
+    }
+  }
+
+  paths
+}
+
+test "a sibling can't be flipped, dropped or added, on either path" {
+  count = each(1, 2, 7)
+  audit = audit_of(distinct_balances(count))
+  issued = audit.proof_at(each(0..count))
+  for path in reshaped(issued.left.path) {
+    expect Proof { ..issued, left: Share { ..issued.left, path } }.verify(audit.root) == :other_root
+  }
+
+  for path in reshaped(issued.right.path) {
+    expect Proof { ..issued, right: Share { ..issued.right, path } }.verify(audit.root)
+      == :other_root
   }
 }
 
