@@ -6,7 +6,7 @@
 import sha256 { sha256_of }
 import ./inclusion { Proof, Share }
 import ./node { Node, leaf, leaf_input, parent, parent_input }
-import ./tree { Sibling, end_of, join }
+import ./tree { Sibling, end_of, fork, join }
 
 // Of two proofs whose siblings are on the same sides, only one verifies against a root. So the
 // account, the balance, the shares, the salts and each sibling's sum and hash are all fixed.
@@ -17,15 +17,20 @@ pub proof fn a_changed_proof_fails(issued: Proof, changed: Proof, root: Node) {
   require have_same_sides(issued.right.path, changed.right.path)
   claim changed.verify(root) != :verified or proofs_collide(issued, changed)
 
-  if changed.leads_to(root)
-      and top_of(issued.account, issued.left) is some(issued_left)
-      and top_of(issued.account, issued.right) is some(issued_right)
-      and top_of(changed.account, changed.left) is some(changed_left)
-      and top_of(changed.account, changed.right) is some(changed_right) {
-    parent_fixes_children(issued_left, issued_right, changed_left, changed_right)
-    top_fixes_share(issued.account, issued.left, changed.account, changed.left)
-    top_fixes_share(issued.account, issued.right, changed.account, changed.right)
+  same_sides_never_fork(issued.left.path, changed.left.path)
+  same_sides_never_fork(issued.right.path, changed.right.path)
+  if changed.verify(root) == :verified and not proofs_collide(issued, changed) {
+    root_fixes_shares(issued, changed, root)
   }
+}
+
+// However a custodian made its root, it can't show two holders the same money.
+pub proof fn two_holders_are_both_counted(a: Proof, b: Proof, root: Node) {
+  require a.verify(root) == :verified and b.verify(root) == :verified
+  require a.account != b.account
+  claim root.sum >= a.balance + b.balance or proofs_collide(a, b)
+
+  if not proofs_collide(a, b) { root_fixes_shares(a, b, root) }
 }
 
 spec fn have_same_sides(a: [Sibling], b: [Sibling]) -> Bool {
@@ -49,22 +54,39 @@ spec fn top_of(account: Str, share: Share) -> Node? {
 }
 
 spec fn shares_collide(a_account: Str, a: Share, b_account: Str, b: Share) -> Bool {
-  collide(leaf_input(a_account, a.cents, a.salt), leaf_input(b_account, b.cents, b.salt))
-    or paths_collide(
-      leaf(a_account, a.cents, a.salt),
-      a.path,
-      leaf(b_account, b.cents, b.salt),
-      b.path,
-    )
+  walks_collide(walk_of(a_account, a), walk_of(b_account, b))
 }
 
-spec fn paths_collide(a_start: Node, a: [Sibling], b_start: Node, b: [Sibling]) -> Bool {
-  a_last = a.last() else return false
-  b_last = b.last() else return false
-  a_below = end_of(a_start, a[..a.size - 1]) else return false
-  b_below = end_of(b_start, b[..b.size - 1]) else return false
-  collide(join_input(a_below, a_last), join_input(b_below, b_last))
-    or paths_collide(a_start, a[..a.size - 1], b_start, b[..b.size - 1])
+// A way up from a leaf, whose hash was made from the bytes in `input`.
+spec data Walk { input: List<u8>, start: Node, path: List<Sibling> }
+
+spec fn walk_of(account: Str, share: Share) -> Walk {
+  Walk {
+    input: leaf_input(account, share.cents, share.salt),
+    start: leaf(account, share.cents, share.salt),
+    path: share.path,
+  }
+}
+
+spec fn Walk.end(self) -> Node? { end_of(@start, @path) }
+
+spec fn Walk.shorter(self) -> Walk { Walk { ..self, path: @path[..max(@path.size - 1, 0)] } }
+
+// The bytes that are hashed to make the node where it ends.
+spec fn Walk.last_input(self) -> [u8] {
+  if @path.last() is some(last) and @shorter().end() is some(below) {
+    join_input(below, last)
+  } else {
+    @input
+  }
+}
+
+// Steps down both from their ends, and compares what each hashes.
+spec fn walks_collide(a: Walk, b: Walk) -> Bool {
+  decreases a.path.size
+
+  collide(a.last_input(), b.last_input())
+    or (a.path.size > 0 and b.path.size > 0 and walks_collide(a.shorter(), b.shorter()))
 }
 
 spec fn join_input(below: Node, sibling: Sibling) -> [u8] {
@@ -81,27 +103,88 @@ proof fn parent_fixes_children(a_left: Node, a_right: Node, b_left: Node, b_righ
   }
 }
 
-proof fn end_fixes_path(a_start: Node, a: [Sibling], b_start: Node, b: [Sibling]) {
-  require have_same_sides(a, b)
-  claim if end_of(a_start, a) is some(end) and end_of(b_start, b) == end {
-    (a_start == b_start and a == b) or paths_collide(a_start, a, b_start, b)
-  }
+spec fn Walk.starts_at_leaf(self) -> Bool {
+  @start.hash[..] == sha256_of(@input) and @input.first() == 0
+}
 
-  if a.last() is some(a_last)
-      and b.last() is some(b_last)
-      and end_of(a_start, a[..a.size - 1]) is some(a_below)
-      and end_of(b_start, b[..b.size - 1]) is some(b_below) {
-    end_fixes_path(a_start, a[..a.size - 1], b_start, b[..b.size - 1])
-    parent_fixes_children(a_below, a_last.node, b_below, b_last.node)
-    parent_fixes_children(a_last.node, a_below, b_last.node, b_below)
+proof fn end_is_hashed(walk: Walk) {
+  require walk.starts_at_leaf()
+  claim if walk.end() is some(end) {
+    end.hash[..] == sha256_of(walk.last_input())
+      and (walk.last_input().first() == 0) == (walk.path.size == 0)
   }
 }
 
-proof fn top_fixes_share(a_account: Str, a: Share, b_account: Str, b: Share) {
-  require have_same_sides(a.path, b.path)
-  claim if top_of(a_account, a) is some(top) and top_of(b_account, b) == top {
-    (a_account == b_account and a == b) or shares_collide(a_account, a, b_account, b)
+proof fn end_fixes_walk(a: Walk, b: Walk) {
+  require a.starts_at_leaf() and b.starts_at_leaf()
+  require a.end() is some(reached) and b.end() == reached
+  require not walks_collide(a, b)
+  claim if fork(a.path, b.path) {
+    a.end() is some(end) and end.sum >= a.start.sum + b.start.sum
+  } else {
+    a.input == b.input and a.path == b.path
   }
 
-  end_fixes_path(leaf(a_account, a.cents, a.salt), a.path, leaf(b_account, b.cents, b.salt), b.path)
+  decreases a.path.size
+
+  end_is_hashed(a)
+  end_is_hashed(b)
+  prove a.last_input() == b.last_input()
+  prove (a.path.size == 0) == (b.path.size == 0)
+  if a.path.last() is some(a_last)
+      and b.path.last() is some(b_last)
+      and a.shorter().end() is some(a_below)
+      and b.shorter().end() is some(b_below) {
+    if a_last.side == b_last.side {
+      parent_fixes_children(a_below, a_last.node, b_below, b_last.node)
+      parent_fixes_children(a_last.node, a_below, b_last.node, b_below)
+      prove a_below == b_below and a_last == b_last
+      end_fixes_walk(a.shorter(), b.shorter())
+    } else {
+      parent_fixes_children(a_below, a_last.node, b_last.node, b_below)
+      parent_fixes_children(a_last.node, a_below, b_below, b_last.node)
+      prove a_last.node == b_below
+      prove a_below.sum >= a.start.sum and b_below.sum >= b.start.sum
+    }
+  }
+}
+
+// Two shares that lead to one node are the same leaf, or else that node's sum covers them both.
+proof fn top_fixes_share(a_account: Str, a: Share, b_account: Str, b: Share) {
+  require leaf(a_account, a.cents, a.salt) returns _ and leaf(b_account, b.cents, b.salt) returns _
+  require top_of(a_account, a) is some(reached) and top_of(b_account, b) == reached
+  require not shares_collide(a_account, a, b_account, b)
+  claim if fork(a.path, b.path) {
+    top_of(a_account, a) is some(top) and top.sum >= a.cents + b.cents
+  } else {
+    a_account == b_account and a == b
+  }
+
+  end_fixes_walk(walk_of(a_account, a), walk_of(b_account, b))
+}
+
+// Says, of two proofs that verify against one root, what `top_fixes_share` does of each half.
+proof fn root_fixes_shares(a: Proof, b: Proof, root: Node) {
+  require a.verify(root) returns _ and b.verify(root) returns _
+  require a.leads_to(root) and b.leads_to(root)
+  require not proofs_collide(a, b)
+  claim fork(a.left.path, b.left.path) or (a.account == b.account and a.left == b.left)
+  claim fork(a.right.path, b.right.path) or (a.account == b.account and a.right == b.right)
+  claim a.account == b.account or root.sum >= a.balance + b.balance
+
+  if top_of(a.account, a.left) is some(a_left)
+      and top_of(a.account, a.right) is some(a_right)
+      and top_of(b.account, b.left) is some(b_left)
+      and top_of(b.account, b.right) is some(b_right) {
+    parent_fixes_children(a_left, a_right, b_left, b_right)
+    top_fixes_share(a.account, a.left, b.account, b.left)
+    top_fixes_share(a.account, a.right, b.account, b.right)
+  }
+}
+
+proof fn same_sides_never_fork(a: [Sibling], b: [Sibling]) {
+  require have_same_sides(a, b)
+  claim not fork(a, b)
+
+  if a.size > 0 { same_sides_never_fork(a[..a.size - 1], b[..b.size - 1]) }
 }

@@ -34,6 +34,13 @@ pub spec fn end_of(start: Node, path: [Sibling]) -> Node? {
   join(try end_of(start, path[..path.size - 1]), last)
 }
 
+// Whether two paths, followed down from the top, come to a node where they go different ways.
+pub spec fn fork(a: [Sibling], b: [Sibling]) -> Bool {
+  a_last = a.last() else return false
+  b_last = b.last() else return false
+  a_last.side != b_last.side or fork(a[..a.size - 1], b[..b.size - 1])
+}
+
 pub fn Tree.of(leaves: [Node]) -> Tree {
   proved require leaves.size > 0 and leaves.sum(leaf => leaf.sum) <= max_cents
   claim result.leaves() == leaves
