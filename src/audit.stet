@@ -4,6 +4,7 @@ import ./half { Half }
 import ./inclusion { Proof, Share }
 import ./ledger { Ledger, Row }
 import ./node { Node, leaf, parent }
+import ./tree { fork }
 
 pub type Audit {
   pub readonly ledger: Ledger,
@@ -44,11 +45,31 @@ pub fn Audit.of(take ledger: Ledger, key: Secret) -> Audit {
   Audit { ledger, root, splits, left, right }
 }
 
+// The accounts whose leaves a proof's paths come to, whatever account it names.
+pub spec fn Audit.left_owner(self, shown: Proof) -> Text {
+  claim any row in @ledger.rows { row.account == result }
+
+  @ledger.rows[@left.row_along(shown.left.path)].account
+}
+
+pub spec fn Audit.right_owner(self, shown: Proof) -> Text {
+  claim any row in @ledger.rows { row.account == result }
+
+  @ledger.rows[@right.row_along(shown.right.path)].account
+}
+
 pub fn Audit.proof_for(self, account: Str) -> Proof? {
   claim (result is not none) == any row in @ledger.rows { row.account == account }
   claim if result is some(issued) {
     issued.verify(@root) == :verified and issued.account == account and every row in @ledger.rows {
       if row.account == account { issued.balance == row.cents }
+    }
+  }
+
+  claim every shown: Proof {
+    if result is some(issued) {
+      (account != @left_owner(shown) or not fork(issued.left.path, shown.left.path))
+        and (account != @right_owner(shown) or not fork(issued.right.path, shown.right.path))
     }
   }
 

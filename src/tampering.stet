@@ -4,9 +4,36 @@
 // still verified would hash different bytes from the original, at the same step, to the same
 // digest.
 import sha256 { sha256_of }
+import ./audit { Audit }
 import ./inclusion { Proof, Share }
 import ./node { Node, leaf, leaf_input, parent, parent_input }
 import ./tree { Sibling, end_of, fork, join }
+
+// Against an audit's root, only the proofs that it issues verify. That rules out every change,
+// including a sibling that's added, dropped or moved to the other side.
+pub proof fn only_issued_proofs_verify(audit: Audit, shown: Proof) {
+  require shown.verify(audit.root) == :verified
+  claim audit.proof_for(audit.left_owner(shown)) is some(left)
+    and audit.proof_for(audit.right_owner(shown)) is some(right)
+    and left.verify(audit.root) == :verified
+    and right.verify(audit.root) == :verified
+    and (audit.proof_for(shown.account) == shown
+      or proofs_collide(left, shown)
+      or proofs_collide(right, shown))
+
+  if audit.proof_for(audit.left_owner(shown)) is some(left)
+      and audit.proof_for(audit.right_owner(shown)) is some(right)
+      and left.verify(audit.root) == :verified
+      and right.verify(audit.root) == :verified
+      and not proofs_collide(left, shown)
+      and not proofs_collide(right, shown) {
+    root_fixes_shares(left, shown, audit.root)
+    root_fixes_shares(right, shown, audit.root)
+    prove left.account == shown.account and left.left == shown.left
+    prove right.account == shown.account and right.right == shown.right
+    prove left == right
+  }
+}
 
 // Of two proofs whose siblings are on the same sides, only one verifies against a root. So the
 // account, the balance, the shares, the salts and each sibling's sum and hash are all fixed.

@@ -10,6 +10,7 @@ type Below = nothing | children(Tree, Tree)
 
 // Every subtree is a Tree too, so this claim holds at every node.
 pub type Tree { pub readonly top: Node, pub readonly leaf_count: Size, below: Below }
+  claim @leaf_count > 0
   claim match @below {
     :nothing => @leaf_count == 1
     :children(left, right) => @top.sum == left.top.sum + right.top.sum
@@ -41,6 +42,19 @@ pub spec fn fork(a: [Sibling], b: [Sibling]) -> Bool {
   a_last.side != b_last.side or fork(a[..a.size - 1], b[..b.size - 1])
 }
 
+// The position of the leaf that any path comes to, followed down from the top. If it ends above the
+// leaves, that's the first leaf below its end.
+pub spec fn Tree.position_along(self, path: [Sibling]) -> Int {
+  claim 0 <= result < @leaf_count
+
+  :children(left, right) = @below else return 0
+  last = path.last() else return 0
+  match last.side {
+    :right => left.position_along(path[..path.size - 1])
+    :left => left.leaf_count + right.position_along(path[..path.size - 1])
+  }
+}
+
 pub fn Tree.of(leaves: [Node]) -> Tree {
   proved require leaves.size > 0 and leaves.sum(leaf => leaf.sum) <= max_cents
   claim result.leaves() == leaves
@@ -62,6 +76,9 @@ pub fn Tree.of(leaves: [Node]) -> Tree {
 pub fn Tree.path_from(self, position: Size) -> List<Sibling> {
   require position < @leaf_count
   claim end_of(@leaves()[position], result) == @top
+  claim every other: List<Sibling> {
+    if @position_along(other) == position { not fork(result, other) }
+  }
 
   :children(left, right) = @below else return []
   if position < left.leaf_count {
