@@ -33,6 +33,19 @@ pub spec fn names(problems: [Problem], row: Row) -> Bool {
   any problem in problems { problem.row == row }
 }
 
+// Whether it's fair to blame the row at this index for this fault.
+pub spec fn has_fault(rows: [Row], at: Int, fault: Fault) -> Bool {
+  0 <= at < rows.size and match fault {
+    :negative => rows[at].cents < 0
+    :repeat(first_row) => any earlier in 0..at {
+      rows[earlier].account == rows[at].account and rows[earlier].number == first_row
+    }
+    :total_too_large => rows[at].cents > 0 and owed_by(rows[..at + 1]) > max_cents
+  }
+}
+
+pub spec fn owed_by(rows: [Row]) -> Int { rows.sum(row => max(row.cents, 0)) }
+
 pub fn Ledger.of(take rows: List<Row>) -> Ledger {
   spec given = old rows
   claim succeeds
@@ -47,12 +60,27 @@ pub fn Ledger.of(take rows: List<Row>) -> Ledger {
     }
   }
 
+  claim if fails Refusal.unsound(problems) {
+    problems.size > 0 and every problem in problems {
+      any at in 0..given.size {
+        given[at] == problem.row and has_fault(given, at, problem.fault)
+      }
+    }
+  }
+
   if rows.is_empty() { fail Refusal.empty }
 
   var indexes = Map<Text, Size>(), problems = List<Problem>(), total: Cents = 0
   for at, row in rows {
     invariant every account, first in indexes { first < at and rows[first].account == account }
     invariant every done in 0..at { indexes.has(rows[done].account) }
+    invariant total <= owed_by(rows[..at])
+
+    invariant every problem in problems {
+      any done in 0..at {
+        rows[done] == problem.row and has_fault(rows, done, problem.fault)
+      }
+    }
 
     invariant if problems.is_empty() {
       total == rows[..at].sum(each => each.cents)
