@@ -45,3 +45,122 @@ test "every kind of offending row is named at once, in order" {
     "row 9: it isn't UTF-8",
   ]
 }
+
+table Padding | text: Str {
+  bare        | ""
+  space       | " "
+  tab         | "\t"
+  no_break    | "\u{a0}"
+  ideographic | "\u{3000}"
+}
+
+test "no kind of space around a cell hides a repeat, or spoils a balance" {
+  before = each(Padding.all).text
+  after = each(Padding.all).text
+  expect reasons_for("ann,5\n{before}ann{after},6") == [`row 2: "ann" is already in row 1`]
+  expect reasons_for("ann,5\n\"{before}ann{after}\",6") == [`row 2: "ann" is already in row 1`]
+  expect reasons_for("\"{before}{after}\",6") == ["row 1: the account is blank"]
+  expect read("ann,{before}5{after}").total == 5
+}
+
+// The rest writes files from generated lines, and knows from those what reading should give.
+
+// There are few, so that they often repeat.
+table Holder | account: Str {
+  ann        | "ann"
+  other_ann  | "Ann"
+  company    | `"Bo", Inc.`
+  accented   | "zoë"
+  numbered   | "#7"
+  like_title | "account"
+}
+
+table Flaw    | bytes: List<u8> {
+  one_cell    | concat(["cy"])
+  three_cells | concat(["cy,1,000"])
+  no_account  | concat([",5"])
+  no_balance  | concat(["cy,"])
+  fraction    | concat(["cy,12.50"])
+  open_quote  | concat(["\"cy,5"])
+  lone_return | concat(["cy,5\rdi,6"])
+  control     | concat(["c\u{1b}y,5"])
+  not_utf8    | concat([[0xff], ",5"])
+}
+
+data Layout { padding: Padding, is_quoted: Bool, ends_in_crlf: Bool }
+
+type Written = entry(Holder, Int, Layout) | blank(Layout) | flawed(Flaw)
+
+fn Layout.cell(self, text: Str) -> Text {
+  padded = "{@padding.text}{text}{@padding.text}"
+  if @is_quoted or text.has(',') { "\"{padded.replace("\"", "\"\"")}\"" } else { padded }
+}
+
+fn Layout.line(self, text: Str) -> List<u8> {
+  concat([text, if @ends_in_crlf { "\r" } else { "" }])
+}
+
+fn Layout.entry(self, account: Str, balance: Str) -> List<u8> {
+  @line("{@cell(account)},{@cell(balance)}")
+}
+
+fn file_of(header_layout: Layout?, lines: [List<u8>], has_last_break: Bool) -> List<u8> {
+  var all = List<List<u8>>()
+  if header_layout is some(layout) { all.push(layout.entry("Account", "BALANCE")) }
+  all.extend(lines)
+  if has_last_break { all.push([]) }
+  all.join("\n".bytes)
+}
+
+test "each line of a sound file is counted once, with its own amount" (
+  header_layout: Layout?,
+  first: (Holder, u32, Layout),
+  rest: List<(Holder, u32, Layout)?>,
+  has_last_break: Bool,
+) {
+  var lines = List<List<u8>>(), rows = List<Row>()
+  for at, written in [some(first)] + rest {
+    if written is some((holder, cents, layout)) {
+      account = "{holder.account} {at}"
+      lines.push(layout.entry(account, "{cents}"))
+      rows.push(Row { number: lines.size + Int(header_layout is not none), account, cents })
+    } else {
+      lines.push([])
+    }
+  }
+
+  ledger = read(file_of(header_layout, lines, has_last_break))
+  expect ledger.rows == rows
+  expect ledger.total == rows.sum(row => row.cents)
+}
+
+test "a file's offending lines are all named, and no others" (
+  header_layout: Layout?,
+  written: List<Written>,
+  has_last_break: Bool,
+) {
+  var lines = List<List<u8>>(), seen = List<Holder>(), total: i128 = 0, offending = List<Text>()
+  for at, line in written {
+    name = "row {at + 1 + Int(header_layout is not none)}"
+    match line {
+      :blank(layout) => lines.push(layout.line(if layout.is_quoted { " \t" } else { "" }))
+      :flawed(flaw) => {
+        lines.push(flaw.bytes)
+        offending.push(name)
+      }
+      :entry(holder, cents, layout) => {
+        lines.push(layout.entry(holder.account, "{cents}"))
+        if seen.has(holder) { offending.push(name) }
+        if cents < 0 or total + cents > max_cents { offending.push(name) } else { total += cents }
+        seen.push(holder)
+      }
+    }
+  }
+
+  reasons = reasons_for(file_of(header_layout, lines, has_last_break))
+  if seen.is_empty() and offending.is_empty() {
+    expect reasons == ["it has no accounts"]
+  } else {
+    expect reasons.map(reason => "{reason.cut(':').0}") == offending
+  }
+}
