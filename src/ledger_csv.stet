@@ -1,37 +1,116 @@
 // Reads a ledger from CSV, and words a refusal for the auditor.
 import csv
 import unicode
-import ./ledger { Ledger, Problem, Row, max_cents }
+import ./ledger { Ledger, Problem, Row, max_cents, offends, owed_by }
+import ./ledger_lines {
+  are_rows_of, balance_in, cells_in, entry_in, has_cells, header_is_no_entry, is_skipped,
+  is_unreadable, is_unsound, owed_in, passes_limit, says,
+}
 
-// The reasons are in the order of the rows that they name.
-pub data Refused { reasons: List<Text> }
+pub data BadRow { number: Int, reason: Text }
 
-data BadRow { number: Int, reason: Text }
+pub type Refused = no_accounts | bad_rows(List<BadRow>)
 
 const header: List<Text> = ["account", "balance"]
 
 // Reports every offending row at once, so that the auditor needn't mend them one run at a time.
 pub fn read(contents: [u8]) -> Ledger {
-  (rows, unreadable) = read_rows(contents)
-  ledger = Ledger.of(rows) catch refusal {
-    match refusal {
-      :empty if unreadable.is_empty() => fail Refused { reasons: ["it has no accounts"] }
-      :empty => fail refused_for(unreadable)
-      :unsound(problems) => fail refused_for(unreadable + problems.map(explain))
+  spec lines = contents.parts('\n')
+  claim succeeds
+    == ((any at in 0..lines.size { not is_skipped(lines, at) })
+      and lines.sum(line => balance_in(line)) <= max_cents
+      and every at in 0..lines.size { not is_unsound(lines, at) })
+  claim if succeeds {
+    are_rows_of(lines, result.rows) and result.total == lines.sum(line => balance_in(line))
+  }
+
+  claim if fails Refused.no_accounts {
+    every at in 0..lines.size { is_skipped(lines, at) }
+  }
+
+  claim if fails Refused.bad_rows(named) {
+    every at in 0..lines.size {
+      if is_unsound(lines, at) {
+        any bad in named { bad.number == at + 1 }
+      }
     }
   }
 
-  if not unreadable.is_empty() { fail refused_for(unreadable) }
+  claim if fails Refused.bad_rows(named) {
+    named.size > 0 and every bad in named {
+      is_unsound(lines, bad.number - 1) or passes_limit(lines, bad.number - 1)
+    }
+  }
+
+  (rows, unreadable) = read_rows(contents)
+  proof rows_offend_as_lines_do(lines, rows)
+  prove if not unreadable.is_empty() { is_unsound(lines, unreadable[0].number - 1) }
+  prove if not rows.is_empty() { not is_skipped(lines, rows[0].number - 1) } by {
+    header_is_no_entry(lines[rows[0].number - 1])
+  }
+
+  prove every at in 0..lines.size {
+    if is_unsound(lines, at) {
+      not unreadable.is_empty() or any index in 0..rows.size { offends(rows, index) }
+    }
+  }
+
+  ledger = Ledger.of(rows) catch refusal {
+    match refusal {
+      :empty if unreadable.is_empty() => fail Refused.no_accounts
+      :empty => fail Refused.bad_rows(unreadable)
+      :unsound(problems) => fail Refused.bad_rows(unreadable + problems.map(explain))
+    }
+  }
+
+  if not unreadable.is_empty() { fail Refused.bad_rows(unreadable) }
 
   ledger
 }
 
 // Each line is parsed by itself, so that a stray quote can't swallow the rows after it.
 fn read_rows(contents: [u8]) -> (List<Row>, List<BadRow>) {
+  spec lines = contents.parts('\n')
+  claim are_rows_of(lines, result.0)
+  claim every at, row in result.0 { owed_by(result.0[..at + 1]) == owed_in(lines[..row.number]) }
+  claim result.0.sum(row => row.cents) == lines.sum(line => balance_in(line))
+  claim every bad in result.1 { is_unreadable(lines, bad.number - 1) }
+  claim every at in 0..lines.size {
+    if is_unreadable(lines, at) {
+      any bad in result.1 { bad.number == at + 1 }
+    }
+  }
+
   var rows = List<Row>(), unreadable = List<BadRow>(), number = 0, has_started = false
   for line in contents.split('\n') {
+    invariant 0 <= number <= lines.size and _rest.remaining() == lines[number..]
+    invariant has_started == any at in 0..number { has_cells(lines[at]) }
+    invariant every row in rows { says(lines, row) and row.number <= number }
+    invariant every at in 0..number {
+      if entry_in(lines[at]) is not none {
+        any row in rows { row.number == at + 1 }
+      }
+    }
+
+    invariant every later in 0..rows.size {
+      every earlier in 0..later { rows[earlier].number < rows[later].number }
+    }
+
+    invariant rows.sum(row => row.cents) == lines[..number].sum(each => balance_in(each))
+    invariant every bad in unreadable { is_unreadable(lines, bad.number - 1) }
+    invariant every at in 0..number {
+      if is_unreadable(lines, at) {
+        any bad in unreadable { bad.number == at + 1 }
+      }
+    }
+
+    invariant owed_by(rows) == owed_in(lines[..number])
+    invariant every at, row in rows { owed_by(rows[..at + 1]) == owed_in(lines[..row.number]) }
+
+    prove line == lines[number]
+    proof header_is_no_entry(line)
     number += 1
-    cells = cells_of(number, line.trim()) catch bad {
+    cells = cells_of(number, line) catch bad {
       unreadable.push(bad)
       continue
     }
@@ -44,12 +123,22 @@ fn read_rows(contents: [u8]) -> (List<Row>, List<BadRow>) {
     }
   }
 
+  prove number == lines.size
+  prove every at in 0..lines.size {
+    if entry_in(lines[at]) is not none {
+      any row in rows { row.number == at + 1 }
+    }
+  }
+
   (rows, unreadable)
 }
 
 // A blank line has no cells.
 fn cells_of(number: Int, line: [u8]) -> List<Text> {
-  text = line.utf8() else fail BadRow { number, reason: "it isn't UTF-8" }
+  claim if succeeds { cells_in(line) == result }
+  claim if fails BadRow(bad) { cells_in(line) is none and bad.number == number }
+
+  text = line.trim().utf8() else fail BadRow { number, reason: "it isn't UTF-8" }
   records = csv.rows(text, ',') catch e { fail BadRow { number, reason: "{e.kind.message()}" } }
   cells = records.first() else return []
   cells.map(cell => "{unicode.trim(cell)}")
@@ -85,7 +174,13 @@ fn explain(problem: Problem) -> BadRow {
   BadRow { number, reason }
 }
 
-fn refused_for(bad_rows: [BadRow]) -> Refused {
-  in_order = bad_rows.sorted_by(bad => bad.number)
-  Refused { reasons: in_order.map(bad => "row {bad.number}: {bad.reason}") }
+// The reasons are in the order of the rows that they name.
+pub fn Refused.reasons(self) -> List<Text> {
+  :bad_rows(named) = self else return ["it has no accounts"]
+  named.sorted_by(bad => bad.number).map(bad => "row {bad.number}: {bad.reason}")
+}
+
+proof fn rows_offend_as_lines_do(lines: [List<u8>], rows: [Row]) {
+  require are_rows_of(lines, rows)
+  claim every at, row in rows { offends(rows, at) == is_unsound(lines, row.number - 1) }
 }

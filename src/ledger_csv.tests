@@ -1,5 +1,5 @@
 fn reasons_for(contents: [u8]) -> List<Text> {
-  _ = read(contents) catch refused { return refused.reasons }
+  _ = read(contents) catch refused { return refused.reasons() }
   []
 }
 

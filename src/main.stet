@@ -43,7 +43,7 @@ fn run(options: Options) -> u8 {
 
 fn report_refusal(refused: ledger_csv.Refused) -> u8 {
   io.print_error("sumtree: the ledger is refused, and no tree was built")
-  for reason in refused.reasons { io.print_error("  {reason}") }
+  for reason in refused.reasons() { io.print_error("  {reason}") }
   1
 }
 
