@@ -1,3 +1,4 @@
+import random
 import ./ledger { max_cents }
 import ./tree
 
@@ -39,6 +40,22 @@ test "the largest total and the smallest balances are counted" {
   audit = audit_of([0, 1, 2, max_cents - 3])
   expect audit.root.sum == max_cents
   expect audit.proof_at(each(0..4)).verify(audit.root) == :verified
+}
+
+test "the order of the rows changes neither the root nor any proof" (
+  first: u8,
+  rest: List<u8>,
+  seed: u64,
+) {
+  audit = audit_of([Int(first)] + rest.map(cents => Int(cents)))
+  var rows = copy audit.ledger.rows, rng = random.new(seed)
+  rng.shuffle(edit rows)
+  for at, edit row in rows { row.number = at + 1 }
+  shuffled = Audit.of(Ledger.of(rows), [1; 32])
+  expect shuffled.root == audit.root
+  for row in audit.ledger.rows {
+    expect shuffled.proof_for(row.account) == audit.proof_for(row.account)
+  }
 }
 
 // Each path that differs from this one by a sibling that's flipped, dropped or added.
