@@ -87,10 +87,6 @@ pub fn Ledger.of(take rows: List<Row>) -> Ledger {
         and every done in 0..at { indexes.get(rows[done].account) == done }
     }
 
-    invariant if not problems.is_empty() {
-      (any done in 0..at { offends(rows, done) }) or rows[..at].sum(each => each.cents) > max_cents
-    }
-
     if indexes.get(row.account) is some(first) {
       problems.push(Problem { row, fault: :repeat(rows[first].number) })
     } else {

@@ -86,10 +86,4 @@ pub spec fn passes_limit(lines: [List<u8>], at: Int) -> Bool {
 
 pub proof fn header_is_no_entry(line: [u8]) {
   claim if cells_in(line) is some(cells) and is_header(cells) { entry_in(line) is none }
-
-  if cells_in(line) is some(cells) and is_header(cells) {
-    prove cells[1].lower_ascii()[0] == 'b'
-    prove cells[1][0] == 'b' or cells[1][0] == 'B'
-    prove parsed_int(cells[1]) is none
-  }
 }

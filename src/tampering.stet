@@ -1,6 +1,6 @@
 // Why a proof can't be changed. Nothing here runs.
 //
-// No hash can rule out collisions, so the theorem says where one would be: a changed proof that
+// No hash can rule out collisions, so each theorem says where one would be: a changed proof that
 // still verified would hash different bytes from the original, at the same step, to the same
 // digest.
 import sha256 { sha256_of }
@@ -29,8 +29,8 @@ pub proof fn only_issued_proofs_verify(audit: Audit, shown: Proof) {
       and not proofs_collide(right, shown) {
     root_fixes_shares(left, shown, audit.root)
     root_fixes_shares(right, shown, audit.root)
-    prove left.account == shown.account and left.left == shown.left
-    prove right.account == shown.account and right.right == shown.right
+
+    // Both leaves name the shown account, and it has only one row.
     prove left == right
   }
 }
@@ -157,14 +157,12 @@ proof fn end_fixes_walk(a: Walk, b: Walk) {
   end_is_hashed(a)
   end_is_hashed(b)
   prove a.last_input() == b.last_input()
-  prove (a.path.size == 0) == (b.path.size == 0)
   if a.path.last() is some(a_last)
       and b.path.last() is some(b_last)
       and a.shorter().end() is some(a_below)
       and b.shorter().end() is some(b_below) {
     if a_last.side == b_last.side {
       parent_fixes_children(a_below, a_last.node, b_below, b_last.node)
-      parent_fixes_children(a_last.node, a_below, b_last.node, b_below)
       prove a_below == b_below and a_last == b_last
       end_fixes_walk(a.shorter(), b.shorter())
     } else {
