@@ -9,7 +9,8 @@
   together, and with two the total gives the other away. A balance of 0 or 1 cent can't be split
   into smaller shares. Hiding all that takes range proofs in place of SPEC.md's plain sums.
 - **Are `Ann` and `ann` a repeated account?** Taken as no, since some identifiers are
-  case-sensitive. Both are then counted in the total, so no liability is lost.
+  case-sensitive. Both are then counted in the total, so no liability is lost. The same goes for
+  identifiers that only look alike, such as `ann` with a zero-width space, or `ë` written two ways.
 
 ## Rules that must always hold
 1. The published total is exactly what the ledger owes, and every node's sum is the sum of its two
@@ -24,13 +25,17 @@
 
 ## Other rules
 - Rows are numbered by their line in the file, counting the header and blank lines.
-- Spaces around a cell are dropped. An identifier can't be blank or hold a control character.
+- Spaces of any kind around a cell's text are dropped, but one between a comma and a quote is refused.
+- An identifier can't be blank or hold a control character.
+- A row that can't be read is named for that alone. It only counts toward a repeat once it's mended.
 - A balance of 0 is allowed, and gets a proof. One such as `12.50` is refused.
 - The order of the rows doesn't change the root.
 - One secret can serve many ledgers. A damaged one is reported, and never replaced.
-- The secret and the exports can be read only by the user who made them.
+- The secret and the exports can be read only by the user who made them, even if an export
+  replaces a file that others could read.
 - An export's name is the percent-encoded identifier, cut short with a hash if it's very long.
 - Declining an export isn't a failure. In a pipe, the line after `export` is its answer, even if
   the export can't be made.
 - A proof doesn't carry its root. With a ledger loaded, an empty root means that ledger's.
 - A pasted proof may be spread over several lines, and a blank line ends an unfinished one.
+- A sender's account is shown in quotes, with its control characters escaped or replaced.
