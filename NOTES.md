@@ -25,7 +25,7 @@
 
 ## Other rules
 - Rows are numbered by their line in the file, counting the header and blank lines.
-- Spaces of any kind around a cell's text are dropped, but one between a comma and a quote is refused.
+- Spaces of any kind around a cell's text are dropped. One between a comma and a quote is refused.
 - An identifier can't be blank or hold a control character.
 - A row that can't be read is named for that alone. It only counts toward a repeat once it's mended.
 - A balance of 0 is allowed, and gets a proof. One such as `12.50` is refused.
