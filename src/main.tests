@@ -145,6 +145,22 @@ test "nothing is saved or replaced without a yes" with scenarios {
   })
 }
 
+fn holder_of(path: Str) -> Text? { formats.read_proof(try read_file(path)).account }
+
+test "on a disk that ignores case, one holder's export doesn't replace another's" with scenarios {
+  with_ledger(() => {
+    main_host().edit_disk(disk => { disk.ignores_case = true })
+    write_file("ledger.csv", "Ann,5\nann,1200\n")
+    run = run_command("ledger.csv", input: "export Ann\ny\nexport ann\ny\n")
+    expect holder_of("exports/Ann.json") == "Ann"
+    expect run.exit_code == 1
+    expect run.stderr == """
+      The export failed: exports/ann.json holds the proof for "Ann". Use --out for another folder.
+
+      """
+  })
+}
+
 test "in a pipe, the line after an export that can't be made is still its answer" with scenarios {
   with_ledger(() => {
     // If the answer were run as a command, it would print a balance, end the session or fail.
