@@ -161,6 +161,43 @@ test "on a disk that ignores case, one holder's export doesn't replace another's
   })
 }
 
+// Accounts whose files could be taken for each other.
+table Twin     | account: Text {
+  lower        | "zoë"
+  capital      | "Zoë"
+  decomposed   | "zoe\u{308}"
+  encoded      | "zo%C3%AB"
+  long         | "{"z".repeat(300)}o"
+  long_capital | "{"z".repeat(300)}O"
+}
+
+type Exports = List<Twin> where it.size <= 6
+
+test "whatever is exported after it, a saved file stays its own holder's" (
+  order: Exports,
+  ignores_case: Bool,
+) with scenarios {
+  with_ledger(() => {
+    main_host().edit_disk(disk => { disk.ignores_case = ignores_case })
+    write_file("ledger.csv", Twin.all.map(twin => "{twin.account},5").join("\n"))
+    var saved = List<(Text, Twin)>()
+    for twin in order {
+      run = run_command("ledger.csv", input: "export {twin.account}\ny\n")
+      if run.stdout.cut_text("Saved ").1 is some(path) {
+        saved.push((path.trim_suffix(".\n"), twin))
+      } else {
+        // It may only be refused to spare a file that another holder has.
+        expect run.exit_code == 1 and ignores_case
+        expect saved.any(
+          ((_, other)) => other != twin and other.account.equals_no_case_ascii(twin.account)
+        )
+      }
+
+      for (path, holder) in saved { expect holder_of(path) == holder.account }
+    }
+  })
+}
+
 test "in a pipe, the line after an export that can't be made is still its answer" with scenarios {
   with_ledger(() => {
     // If the answer were run as a command, it would print a balance, end the session or fail.
