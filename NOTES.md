@@ -34,6 +34,8 @@
 - The secret and the exports can be read only by the user who made them, even if an export
   replaces a file that others could read.
 - An export's name is the percent-encoded identifier, cut short with a hash if it's very long.
+- An export never replaces another account's proof, even after a yes. So on a disk that ignores
+  case, as a Mac's does, `Ann` and `ann` need a folder each.
 - Declining an export isn't a failure. In a pipe, the line after `export` is its answer, even if
   the export can't be made.
 - A proof doesn't carry its root. With a ledger loaded, an empty root means that ledger's.

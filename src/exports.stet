@@ -1,6 +1,7 @@
 // Saves an account's proof in a file, if the user agrees.
 import codec
 import io
+import json
 import sha256
 import ./formats
 import ./inclusion { Proof }
@@ -11,6 +12,9 @@ const kept_in_names =
 
 // Most disks allow 255 bytes in a name.
 const max_stem_size = 200
+
+// The file has this other account's proof. That happens to Ann and ann on a disk that ignores case.
+pub data Taken { path: Path, account: Text }
 
 // Returns where the proof was saved, or none if the user didn't agree.
 pub fn save_proof(edit questions: Questions, folder: Path, issued: Proof) -> Path? {
@@ -32,6 +36,7 @@ pub fn save_proof(edit questions: Questions, folder: Path, issued: Proof) -> Pat
   }
 
   if not questions.confirm(question) { return none }
+  if holder_of(path) is some(account) and account != issued.account { fail Taken { path, account } }
 
   io.make_folders(folder)
   contents = "{formats.write_proof(issued)}\n"
@@ -40,6 +45,13 @@ pub fn save_proof(edit questions: Questions, folder: Path, issued: Proof) -> Pat
   // A plain `save` would keep the old file's permissions.
   if is_replacing { io.save_private(path, contents) } else { io.save_new(path, contents) }
   path
+}
+
+// Returns none unless there's a file with a proof in it.
+fn holder_of(path: Path) -> Text? {
+  if io.stat(path)?.kind != :file { return none }
+  text = try io.read(path).utf8()
+  formats.read_proof(text).account catch json.Error(_) { none }
 }
 
 // A long name is cut short, and a hash keeps it apart from the others. No other name has a +.

@@ -79,8 +79,14 @@ fn Session.export(edit self, account: Str) {
     fail unmet
   }
 
-  saved = exports.save_proof(edit @questions, @export_folder, issued) catch io.Error(e) {
-    fail Unmet { message: "The export failed: {e}" }
+  saved = exports.save_proof(edit @questions, @export_folder, issued) catch e {
+    match e {
+      exports.Taken(taken) => fail export_failed(
+        "{taken.path} holds the proof for {quoted(taken.account)}. Use --out for another folder."
+      )
+      io.Error(reason) => fail export_failed("{reason}")
+      else => fail e
+    }
   }
 
   Console.print(if saved is some(path) { "Saved {path}." } else { "Nothing was saved." })
@@ -150,6 +156,8 @@ fn quoted(account: Str) -> Text {
 }
 
 fn not_verified(reason: Str) -> Unmet { Unmet { message: "NOT verified: {reason}" } }
+
+fn export_failed(reason: Str) -> Unmet { Unmet { message: "The export failed: {reason}" } }
 
 fn needs_account() -> Unmet { Unmet { message: "That command needs an account after it." } }
 
