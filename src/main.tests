@@ -311,6 +311,18 @@ test "a blank line ends an unfinished proof, and the session goes on" with scena
   })
 }
 
+test "a proof that's cut short doesn't swallow its root, or the proof after it" with scenarios {
+  with_ledger(() => {
+    cut = printed_proof("bo").first_bytes(each(0, 100))
+    input = "verify {cut}\n{root}\nverify {printed_proof("ann")}{root}\n"
+    expect run_command("", input: input) == CommandResult {
+      exit_code: 1,
+      stdout: ann_is_verified,
+      stderr: "NOT verified: that isn't a whole proof.\n",
+    }
+  })
+}
+
 // A proof for 3 cents and then its root, as anyone could make them for any account.
 fn homemade_proof(account: Str) -> Text {
   salt: node.Hash = [0; 32]
