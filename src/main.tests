@@ -323,6 +323,40 @@ test "a proof that's cut short doesn't swallow its root, or the proof after it" 
   })
 }
 
+table Stray | text: Str {
+  quote     | "\""
+  open      | "\{"
+  close     | "}"
+  comma     | ","
+}
+
+type Damage = cut | drop | insert(Stray)
+
+// The damage is done at a character other than a space, so that it always counts.
+fn damaged(text: Str, damage: Damage, pick: u16) -> Text {
+  places = List.filled_by(text.size, at => at).filter(at => not text[at].is_space())
+  at = places[Int(pick) % places.size]
+  match damage {
+    :cut => text[..at]
+    :drop => text[..at] + text[at + 1..]
+    :insert(stray) => text[..at] + stray.text + text[at..]
+  }
+}
+
+test "however a proof is damaged, it fails, and the one after its root is verified" (
+  damage: Damage,
+  pick: u16,
+  is_pretty: Bool,
+) with scenarios {
+  with_ledger(() => {
+    line = printed_proof("bo")
+    first = damaged(if is_pretty { json.pretty(line.trim()) } else { line.trim() }, damage, pick)
+    run = run_command("", input: "verify {first}\n{root}\nverify {printed_proof("ann")}{root}\n")
+    expect run.exit_code == 1 and run.stdout == ann_is_verified
+    expect run.stderr.starts_with("NOT verified:")
+  })
+}
+
 // A proof for 3 cents and then its root, as anyone could make them for any account.
 fn homemade_proof(account: Str) -> Text {
   salt: node.Hash = [0; 32]
