@@ -39,5 +39,6 @@
 - Declining an export isn't a failure. In a pipe, the line after `export` is its answer, even if
   the export can't be made.
 - A proof doesn't carry its root. With a ledger loaded, an empty root means that ledger's.
-- A pasted proof may be spread over several lines, and a blank line ends an unfinished one.
+- A pasted proof may be spread over several lines, and a blank line ends an unfinished one. So does
+  a root, which then isn't asked for again.
 - A sender's account is shown in quotes, with its control characters escaped or replaced.

@@ -105,13 +105,7 @@ fn Session.verify(edit self, pasted: Str) {
     last Session.ask_for_root returned asked and asked == root
   }
 
-  var text = if pasted.is_empty() { @answer_to("Proof: ") } else { "{pasted}" }
-  while formats.is_unfinished(text) {
-    more = @answer_to("  ... ")
-    if more.is_empty() { break }
-    text.add("\n{more}")
-  }
-
+  text = @ask_for_proof(pasted)
   root = @ask_for_root()
   shown = formats.read_proof(text) catch json.Error(e) {
     fail not_verified("that isn't a proof: {e}")
@@ -123,6 +117,25 @@ fn Session.verify(edit self, pasted: Str) {
     :sum_too_large => fail not_verified("its sums are too large.")
     :other_root => fail not_verified("it was changed, or it was issued from another root.")
   }
+}
+
+// `start` is what was on the command's own line.
+fn Session.ask_for_proof(edit self, start: Str) -> Text {
+  var text = if start.is_empty() { @line_of_proof("Proof: ") } else { "{start}" }
+  while formats.is_unfinished(text) {
+    more = @line_of_proof("  ... ")
+    if more.is_empty() { break }
+    text.add("\n{more}")
+  }
+
+  text
+}
+
+// A root here means that the proof was cut short, and that the next line is a command again.
+fn Session.line_of_proof(edit self, label: Str) -> Text {
+  line = @answer_to(label)
+  if formats.read_root(line) is not none { fail not_verified("that isn't a whole proof.") }
+  line
 }
 
 fn Session.ask_for_root(edit self) -> Node {
