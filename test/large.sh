@@ -15,3 +15,10 @@ code=0
 "$PROGRAM" twice.csv < /dev/null 2> err || code=$?
 [ "$code" = 1 ]
 [ "$(grep -c 'is already in row' err)" = 1000000 ]
+
+# A long paste is read in time that's in proportion to it. This takes well under a second.
+{ echo '{"path": ['; yes '1234567,' | head -n 300000; echo '0]}'; echo "$root"; } > paste
+code=0
+timeout 20 "$PROGRAM" < paste 2> err || code=$?
+[ "$code" = 1 ]
+grep -qF "that isn't a proof" err
