@@ -16,9 +16,12 @@ code=0
 [ "$code" = 1 ]
 [ "$(grep -c 'is already in row' err)" = 1000000 ]
 
-# A long paste is read in time that's in proportion to it. This takes well under a second.
-{ echo '{"path": ['; yes '1234567,' | head -n 300000; echo '0]}'; echo "$root"; } > paste
-code=0
-timeout 20 "$PROGRAM" < paste 2> err || code=$?
-[ "$code" = 1 ]
-grep -qF "that isn't a proof" err
+# A long paste is read in time that's in proportion to it, whatever its lines look like: numbers,
+# strings, or objects that could be its end. Each of these takes well under a second.
+for line in ',1234567' ',"}"' ',{"sum": 1}'; do
+  { echo '{"path": [0'; yes "$line" | head -n 300000; echo ']}'; echo "$root"; } > paste
+  code=0
+  timeout 20 "$PROGRAM" < paste 2> err || code=$?
+  [ "$code" = 1 ] || { echo "a paste of $line: expected exit code 1, but got $code"; exit 1; }
+  grep -qF "that isn't a proof" err
+done
