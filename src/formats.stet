@@ -32,8 +32,3 @@ pub fn write_proof(issued: Proof) -> Text {
 
 // Fails on a negative amount, which is outside `Cents`.
 pub fn read_proof(text: Str) -> Proof { json.decode_strict<Proof>(text) }
-
-// Whether this is the start of a proof that was spread over several lines.
-pub fn is_unfinished(text: Str) -> Bool {
-  text.starts_with("\{") and json.find_error(text, false) is some(e) and e.offset == text.size
-}

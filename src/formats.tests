@@ -55,12 +55,3 @@ test "a proof names nobody else" {
   text = write_proof(audit.proof_for("account-bo") else panic("bo has a row"))
   expect text.count("account-") == 1
 }
-
-test "a proof that's spread over lines is unfinished until its last" {
-  (text, _) = sample()
-  pretty = json.pretty(text)
-  lines = pretty.lines()
-  for count in 0..=lines.size {
-    expect is_unfinished(lines[..count].join("\n")) == (0 < count < lines.size)
-  }
-}

@@ -323,6 +323,16 @@ test "a proof that's cut short doesn't swallow its root, or the proof after it" 
   })
 }
 
+test "a mistake in the middle of a proof is blamed on it, and the rest isn't run" with scenarios {
+  with_ledger(() => {
+    pasted = json.pretty(printed_proof("ann").trim()).replace(" 1200,", " 1,200,")
+    run = run_command("", input: "{pasted}\n{root}\n")
+    expect run.exit_code == 1 and run.stdout.is_empty()
+    expect run.stderr.starts_with("NOT verified: that isn't a proof:")
+    expect run.stderr.lines().size == 1
+  })
+}
+
 table Stray | text: Str {
   quote     | "\""
   open      | "\{"

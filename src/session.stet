@@ -9,6 +9,7 @@ import ./exports
 import ./formats
 import ./inclusion { Proof }
 import ./node { Node }
+import ./paste { Paste }
 import ./questions { Questions }
 
 // Without an audit, a session can only verify proofs, as an account holder does.
@@ -121,14 +122,15 @@ fn Session.verify(edit self, pasted: Str) {
 
 // `start` is what was on the command's own line.
 fn Session.ask_for_proof(edit self, start: Str) -> Text {
-  var text = if start.is_empty() { @line_of_proof("Proof: ") } else { "{start}" }
-  while formats.is_unfinished(text) {
+  var pasted = Paste.new()
+  pasted.add(if start.is_empty() { @line_of_proof("Proof: ") } else { "{start}" })
+  while pasted.is_unfinished() {
     more = @line_of_proof("  ... ")
     if more.is_empty() { break }
-    text.add("\n{more}")
+    pasted.add(more)
   }
 
-  text
+  pasted.text
 }
 
 // A root here means that the proof was cut short, and that the next line is a command again.

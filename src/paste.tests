@@ -1,0 +1,21 @@
+import json
+import ./formats
+import ./inclusion { Proof }
+
+// Expects the paste to be unfinished until its last line, and returns its text.
+fn gathered(lines: [Str]) -> Text {
+  var paste = Paste.new()
+  for at, line in lines {
+    expect paste.is_unfinished() == (at > 0)
+    paste.add(line)
+  }
+
+  expect not paste.is_unfinished()
+  paste.text
+}
+
+test "a proof that's spread over lines is unfinished until its last" (shown: Proof) {
+  account = shown.account + each("", "\{", "}", `"}`, `\`)
+  sent = Proof { ..shown, account }
+  expect formats.read_proof(gathered(json.pretty(formats.write_proof(sent)).lines())) == sent
+}
