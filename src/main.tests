@@ -263,6 +263,24 @@ test "a holder verifies a proof without the ledger, however it's pasted" with sc
   })
 }
 
+// Breaks the text into lines of this many characters, as a mail program or `fold` does.
+fn wrapped(text: Str, width: Size) -> Text {
+  var lines = ""
+  for at, char in text.char_list() {
+    if at > 0 and at % width == 0 { lines.add("\n") }
+    lines.push_char(char)
+  }
+
+  lines
+}
+
+test "a proof that was wrapped on its way is verified" with scenarios {
+  with_ledger(() => {
+    pasted = wrapped(printed_proof("ann").trim(), 72)
+    expect run_command("", input: "{pasted}\n{root}\n") == CommandResult { stdout: ann_is_verified }
+  })
+}
+
 test "the root that's typed counts, and Enter stands for the ledger's own" with scenarios {
   with_ledger(() => {
     line = printed_proof("ann")
