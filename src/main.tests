@@ -281,6 +281,31 @@ test "a proof that was wrapped on its way is verified" with scenarios {
   })
 }
 
+type Width = Int where 2 <= it <= 100
+
+test "wherever a proof's lines are broken, it's verified as if they weren't" (
+  width: Width,
+  has_crlf: Bool,
+  is_on_terminal: Bool,
+) with scenarios {
+  with_ledger(() => {
+    [line, its_root] = homemade_proof("Zoë \"{"& Co\u{a0}\\ ".repeat(9)}\{EU").lines()
+      else panic("a proof and a root")
+    verdict = run_command("", input: "{line}\n{its_root}\n").stdout
+    expect verdict.starts_with("Verified:")
+
+    pasted = wrapped(line, width).replace("\n", if has_crlf { "\r\n" } else { "\n" })
+    if is_on_terminal {
+      app = start_command("", has_terminal: true)
+      press(app, "", "sumtree>")
+      press(app, "\u{1b}[200~{pasted}\u{1b}[201~\r", "Published root:")
+      press(app, "{its_root}\r", "Verified:")
+    } else {
+      expect run_command("", input: "{pasted}\n{its_root}\n") == CommandResult { stdout: verdict }
+    }
+  })
+}
+
 test "the root that's typed counts, and Enter stands for the ledger's own" with scenarios {
   with_ledger(() => {
     line = printed_proof("ann")
