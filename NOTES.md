@@ -39,6 +39,7 @@
 - Declining an export isn't a failure. In a pipe, the line after `export` is its answer, even if
   the export can't be made.
 - A proof doesn't carry its root. With a ledger loaded, an empty root means that ledger's.
-- A pasted proof may be spread over several lines, and a blank line ends an unfinished one. So does
-  a root, which then isn't asked for again.
+- A pasted proof may be broken into lines anywhere. The breaks are dropped, and so are the spaces
+  beside them unless they're in quotes. It ends at the line that closes its braces.
+- A blank line ends an unfinished proof. So does a root, which then isn't asked for again.
 - A sender's account is shown in quotes, with its control characters escaped or replaced.

@@ -27,6 +27,9 @@ pub fn parse(line: Str) -> Command {
   whole = unicode.trim(line)
   (word, rest) = whole.cut(' ')
   argument = unicode.trim(rest else "")
+
+  // A proof keeps the spaces at the end, since it may have been wrapped in its account.
+  (_, padding) = unicode.split_suffix_where(line, char => char.is_space())
   match (word, argument) {
     ("", _) => :nothing
     ("root", "") => :root
@@ -36,8 +39,9 @@ pub fn parse(line: Str) -> Command {
     ("lookup", _) => :lookup(argument)
     ("proof", _) => :show_proof(argument)
     ("export", _) => :export(argument)
-    ("verify", _) => :verify(argument)
-    _ if looks_like_proof(whole) => :verify(whole)
+    ("verify", "") => :verify("")
+    ("verify", _) => :verify(argument + padding)
+    _ if looks_like_proof(whole) => :verify(whole + padding)
     else => :lookup(whole)
   }
 }
@@ -56,6 +60,7 @@ test parse {
   "export Cy & Co" => :export("Cy & Co")
   "export"         => :export("")
   "verify"         => :verify("")
+  `verify {"a `    => :verify(`{"a `)
   `{"account":`    => :verify(`{"account":`)
   "\{3F2504E0}"    => :lookup("\{3F2504E0}")
   "lookup"         => :needs_account

@@ -2,6 +2,9 @@
 //
 // This only follows braces and quotes, so it looks at each byte once, and it takes a proof whole
 // even if there's a mistake in the middle. `formats.read_proof` judges the text afterwards.
+import unicode
+
+const line_breaks = ascii_set("\r\n")
 
 type Place = outside_quotes | in_quotes | after_backslash
 
@@ -13,13 +16,27 @@ pub type Paste {
 
 pub fn Paste.new() -> Paste { Paste {} }
 
-pub fn Paste.add(edit self, line: Str) {
-  for byte in line.bytes { @follow(byte) }
-  if not @text.is_empty() { @text.add("\n") }
-  @text.add(line)
+// The line breaks are dropped, since a proof has none of its own and may have been wrapped
+// anywhere. A terminal hands over a whole paste at once, and a pipe a line at a time.
+pub fn Paste.add(edit self, lines: Str) {
+  for line in lines.split_in(line_breaks) { @add_line(line) }
 }
 
 pub fn Paste.is_unfinished(self) -> Bool { @open_braces > 0 }
+
+// Spaces at a line's ends are only layout, unless they're in quotes, as in an account.
+fn Paste.add_line(edit self, line: Str) {
+  (indent, rest) = unicode.split_prefix_where(line, char => char.is_space())
+  (middle, padding) = unicode.split_suffix_where(rest, char => char.is_space())
+  if @place != :outside_quotes { @append(indent) }
+  @append(middle)
+  if @place != :outside_quotes { @append(padding) }
+}
+
+fn Paste.append(edit self, piece: Str) {
+  for byte in piece.bytes { @follow(byte) }
+  @text.add(piece)
+}
 
 fn Paste.follow(edit self, byte: u8) {
   match (@place, byte) {

@@ -19,3 +19,9 @@ test "a proof that's spread over lines is unfinished until its last" (shown: Pro
   sent = Proof { ..shown, account }
   expect formats.read_proof(gathered(json.pretty(formats.write_proof(sent)).lines())) == sent
 }
+
+test "any kind of space may indent or pad a line, but one in quotes is kept" {
+  space = each(" ", "\t", "\u{a0}")
+  lines = ["{space}\{{space}", "{space}\"a{space}", "{space}b\"{space}", "{space}}{space}"]
+  expect gathered(lines.map(line => line[..])) == "\{\"a{space}{space}b\"}"
+}

@@ -126,7 +126,7 @@ fn Session.ask_for_proof(edit self, start: Str) -> Text {
   pasted.add(if start.is_empty() { @line_of_proof("Proof: ") } else { "{start}" })
   while pasted.is_unfinished() {
     more = @line_of_proof("  ... ")
-    if more.is_empty() { break }
+    if unicode.trim(more).is_empty() { break }
     pasted.add(more)
   }
 
@@ -136,13 +136,17 @@ fn Session.ask_for_proof(edit self, start: Str) -> Text {
 // A root here means that the proof was cut short, and that the next line is a command again.
 fn Session.line_of_proof(edit self, label: Str) -> Text {
   line = @answer_to(label)
-  if formats.read_root(line) is not none { fail not_verified("that isn't a whole proof.") }
+  if formats.read_root(unicode.trim(line)) is not none {
+    fail not_verified("that isn't a whole proof.")
+  }
+
   line
 }
 
 fn Session.ask_for_root(edit self) -> Node {
   hint = if @audit is none { "" } else { " (Enter for this ledger's)" }
-  answer = @answer_to("Published root{hint}: ")
+  line = @answer_to("Published root{hint}: ")
+  answer = unicode.trim(line)
   if answer.is_empty() and @audit is some(audit) { return audit.root }
   formats.read_root(answer)
     else fail not_verified("a root is 64 hex digits, a colon and the total in cents.")
@@ -150,7 +154,7 @@ fn Session.ask_for_root(edit self) -> Node {
 
 fn Session.answer_to(edit self, label: Str) -> Text {
   :line(answer) = @questions.ask(label) else fail not_verified("a proof and a root are needed.")
-  unicode.trim(answer)
+  answer
 }
 
 fn print_verified(shown: Proof, root: Node) {
