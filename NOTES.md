@@ -7,10 +7,19 @@
   them. Those still say something: a share is a lower bound on somebody's balance, a very large
   account stands out in the sums, among a handful of accounts a holder can guess which shares belong
   together, and with two the total gives the other away. A balance of 0 or 1 cent can't be split
-  into smaller shares. Hiding all that takes range proofs in place of SPEC.md's plain sums.
+  into smaller shares. And in a third or so of all ledgers, however large, some holder's two nearest
+  siblings are both shares of one account, so they add up to its exact balance. The holder isn't
+  told so, or whose it is, but a round sum is a hint. Keeping those apart would change every root,
+  and hiding all the rest takes range proofs in place of SPEC.md's plain sums.
 - **Are `Ann` and `ann` a repeated account?** Taken as no, since some identifiers are
   case-sensitive. Both are then counted in the total, so no liability is lost. The same goes for
   identifiers that only look alike, such as `ann` with a zero-width space, or `ë` written two ways.
+  A lookup has to spell one just as the ledger does, and shows only that row's balance.
+- **Should a proof file and a root be options?** Today both come as lines of input, and every line
+  is taken as the user's. So a sender's file that's piped in raw, or pasted on a terminal that
+  doesn't mark pastes, can bring its own root and be verified against it, or run `export` and say
+  yes. A plain terminal also cuts off a proof from a ledger of about a million accounts. README.md's
+  recipe avoids both. Options would end them, but SPEC.md asks only for pasting.
 
 ## Rules that must always hold
 1. The published total is exactly what the ledger owes, and every node's sum is the sum of its two
