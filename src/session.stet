@@ -1,22 +1,19 @@
 // The prompt, and what each command does.
 import io
-import json
-import printf
 import unicode
 import ./audit { Audit }
 import ./commands { Command }
 import ./exports
 import ./formats
 import ./inclusion { Proof }
+import ./messages { Unmet, cents, quoted }
 import ./node { Node }
 import ./paste { Paste }
 import ./questions { Questions }
+import ./verdicts { not_verified, print_verified, verified_proof }
 
 // Without an audit, a session can only verify proofs, as an account holder does.
 type Session { audit: Audit?, export_folder: Path, questions: Questions }
-
-// A command couldn't be done, or a proof wasn't verified. The session goes on.
-data Unmet { message: Text }
 
 // Returns true if every command was done, and every proof was verified.
 pub fn run(take audit: Audit?, export_folder: Path) -> Bool {
@@ -33,7 +30,7 @@ pub fn run(take audit: Audit?, export_folder: Path) -> Bool {
 
     if command is :quit { break }
     session.perform(command) catch Unmet(unmet) {
-      io.print_error(printf.replace_control_chars(unmet.message))
+      unmet.print()
       is_all_done = false
     }
   }
@@ -108,16 +105,7 @@ fn Session.verify(edit self, pasted: Str) {
 
   text = @ask_for_proof(pasted)
   root = @ask_for_root()
-  shown = formats.read_proof(text) catch json.Error(e) {
-    fail not_verified("that isn't a proof: {e}")
-  }
-
-  match shown.verify(root) {
-    :verified => print_verified(shown, root)
-    :shares_differ_from_balance => fail not_verified("its shares don't add up to its balance.")
-    :sum_too_large => fail not_verified("its sums are too large.")
-    :other_root => fail not_verified("it was changed, or it was issued from another root.")
-  }
+  print_verified(verified_proof(text, root), root)
 }
 
 // `start` is what was on the command's own line.
@@ -157,25 +145,6 @@ fn Session.answer_to(edit self, label: Str) -> Text {
   answer
 }
 
-fn print_verified(shown: Proof, root: Node) {
-  proved require shown.verify(root) == :verified
-
-  account = quoted(shown.account)
-  Console.print(
-    "Verified: {account} is counted with {cents(shown.balance)}, in a total of {cents(root.sum)}."
-  )
-  Console.print("Root:     {formats.write_root(root)}")
-}
-
-// The account is the sender's text, so it's quoted in a way that it can't break out of.
-fn quoted(account: Str) -> Text {
-  claim every char in result.chars.remaining() { not char.is_unsafe_to_print() }
-
-  printf.replace_control_chars(json.quote(account))
-}
-
-fn not_verified(reason: Str) -> Unmet { Unmet { message: "NOT verified: {reason}" } }
-
 fn export_failed(reason: Str) -> Unmet { Unmet { message: "The export failed: {reason}" } }
 
 fn needs_account() -> Unmet { Unmet { message: "That command needs an account after it." } }
@@ -183,5 +152,3 @@ fn needs_account() -> Unmet { Unmet { message: "That command needs an account af
 fn no_such_account(account: Str) -> Unmet {
   Unmet { message: "There's no account \"{account}\". Type help for the commands." }
 }
-
-fn cents(amount: Int) -> Text { amount.with_noun("cent", "cents") }
