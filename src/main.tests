@@ -531,3 +531,170 @@ test "a proof is pasted on a terminal" with scenarios {
     press(app, "{root}\r", ann_is_verified)
   })
 }
+
+// The rest is about --verify and --root. These proofs were all issued from `issued_root`.
+const issued_root = "30c10091f14b18be989e175068639b2688af0e6f6275c79a17b9367ffb7660b2:9999900"
+const root_without_bo = "e7062d0d77896b733d9052c485cc49dbc2566a9f0e1020566b02a0d7b401bc3a:9996500"
+
+const ann_proof =
+  `{"account":"ann","balance":120000,"left":{"cents":109031,"salt":"3OGBKdueRrC15twEPUG8AcK`
+    + `WGLlLh+WNvSzuT4JtKyU=","path":[{"side":"right","node":{"sum":2353248,"hash":"GVYJ0xBEd3+`
+    + `Vts3bPAaLhQtKKjgkWu5tDiESxTrUmzQ="}},{"side":"left","node":{"sum":2770,"hash":"A68WvwlVs`
+    + `vC6sVg76FXlp+jUHNXTbUJHWgJpFkzL1Vk="}}]},"right":{"cents":10969,"salt":"Y5srmYfPLOgd8QM9`
+    + `JsAxcjUPwxB53Ww1mBYeWoCYcQs=","path":[{"side":"right","node":{"sum":630,"hash":"2eDjIJyh`
+    + `OfyF6nO90rTbiFkfa5FDeZ2YJpZz8wouIA4="}},{"side":"left","node":{"sum":7523252,"hash":"msy`
+    + `W3C22+UCAYQGAr5zj1Ofe0Ifgg9y4ovj/pHeOl8I="}}]}}`
+
+const bo_proof =
+  `{"account":"bo","balance":3400,"left":{"cents":2770,"salt":"oqtqzXzV79IVJEf84a2aZwgO7kZU`
+    + `SECOZ2NR11okdVM=","path":[{"side":"right","node":{"sum":2462279,"hash":"AzFoWsBO04pqsAd+`
+    + `o+L0oCu3MgukDKzoier18ABNtoo="}}]},"right":{"cents":630,"salt":"Tt5ltYAwpGlqE79QniPhPqT/t`
+    + `PhX3li5VFlN2QCqVmI=","path":[{"side":"left","node":{"sum":10969,"hash":"yB3W3L+d5andPNSg`
+    + `i6yYbyfUBSJ75vuKfDaixVlB3fI="}},{"side":"left","node":{"sum":7523252,"hash":"msyW3C22+UC`
+    + `AYQGAr5zj1Ofe0Ifgg9y4ovj/pHeOl8I="}}]}}`
+
+const cy_proof =
+  `{"account":"Cy & Co","balance":9876500,"left":{"cents":2353248,"salt":"yh1ePwtQYAU3ubYrD`
+    + `WHEPaHIySvlNlPozEJwqbOH67k=","path":[{"side":"left","node":{"sum":109031,"hash":"DEUnkAP`
+    + `AmT+2bzZ4n6Pq/bpOUEXsN0Y/UcrTk6JcYSs="}},{"side":"left","node":{"sum":2770,"hash":"A68Wv`
+    + `wlVsvC6sVg76FXlp+jUHNXTbUJHWgJpFkzL1Vk="}}]},"right":{"cents":7523252,"salt":"n3JbnwceNN`
+    + `cHNpfuF6zs6yceYxZfV8zolNDI3fZk+v8=","path":[{"side":"right","node":{"sum":11599,"hash":"`
+    + `WeORTBRrLtIxgi95iy5FCR2xbU3rIyFQ5dmVx/Ley6c="}}]}}`
+
+const bo_is_verified = """
+  Verified: "bo" is counted with 3,400 cents, in a total of 9,999,900 cents.
+  Root:     {issued_root}
+
+  """
+
+const cy_is_verified = """
+  Verified: "Cy & Co" is counted with 9,876,500 cents, in a total of 9,999,900 cents.
+  Root:     {issued_root}
+
+  """
+
+// A holder has no ledger and no secret.
+fn as_holder(scene: fn()) { scenarios.run(main, autostart: false, scene) }
+
+fn verify_sent(contents: [u8], against: Str, input: Str = "") -> CommandResult {
+  write_file("sent.json", contents)
+  run_command("--verify sent.json --root '{against}'", input: input)
+}
+
+fn expect_no_proof(run: CommandResult) {
+  expect run.exit_code == 1 and run.stdout.is_empty()
+  expect run.stderr.starts_with("NOT verified: that isn't a proof:")
+  expect run.stderr.chars.filter(char => char.is_unsafe_to_print()) == ['\n']
+}
+
+test "a file is verified whatever is on standard input, and no secret is made" with scenarios {
+  as_holder(() => {
+    input = each("", "verify\n{ann_proof}\n{issued_root}\n")
+    expect verify_sent("{bo_proof}\n", issued_root, input)
+      == CommandResult { stdout: bo_is_verified }
+    expect read_file("sumtree.secret") is none
+  })
+}
+
+test "--root is read as at the prompt" with scenarios {
+  as_holder(() => {
+    typed = each(issued_root.upper_ascii(), " {issued_root}\u{a0}\r\n")
+    expect verify_sent(bo_proof, typed) == CommandResult { stdout: bo_is_verified }
+  })
+}
+
+test "a file that came by mail is verified" with scenarios {
+  as_holder(() => {
+    lines = wrapped(cy_proof, 15).replace("\n", "\r\n").replace("\"left\"\r\n", "\"left\"\r\n\r\n")
+    write_file("mail/cy.txt", "\u{feff}{lines}\r\n\r\n")
+    expect run_command("--root {issued_root} --verify mail/cy.txt")
+      == CommandResult { stdout: cy_is_verified }
+  })
+}
+
+test "neither the file nor standard input can choose the root" with scenarios {
+  as_holder(() => {
+    expect_no_proof(verify_sent("{bo_proof}\n{issued_root}\nquit\n", root_without_bo))
+    expect_no_proof(verify_sent("", issued_root, input: "{bo_proof}\n{issued_root}\n"))
+    expect verify_sent("{bo_proof}\n", root_without_bo, input: "{issued_root}\n") == CommandResult {
+      exit_code: 1,
+      stderr: "NOT verified: it was changed, or it was issued from another root.\n",
+    }
+  })
+}
+
+test "a sound proof isn't verified if its file holds anything else" with scenarios {
+  as_holder(() => {
+    for extra in [issued_root, "quit", "verify", ann_proof, bo_proof, "}", "\u{0}"] {
+      expect_no_proof(verify_sent("{bo_proof}\n{extra}\n", issued_root))
+      expect_no_proof(verify_sent("{bo_proof}\n\n{extra}", issued_root))
+      expect_no_proof(verify_sent("{extra}\n{bo_proof}\n", issued_root))
+    }
+
+    expect_no_proof(verify_sent(concat([bo_proof, "\n", [u8(0xff)]]), issued_root))
+  })
+}
+
+test "a byte that isn't text doesn't pass for the character that replaces it" with scenarios {
+  as_holder(() => {
+    [line, its_root] = homemade_proof("\u{fffd}").lines() else panic("a proof and a root")
+    expect verify_sent(line, its_root).exit_code == 0
+    expect_no_proof(verify_sent(line.bytes.replace("\u{fffd}", [0xff]), its_root))
+  })
+}
+
+test "a file's verdict is the prompt's, and its text is as safe to print" with scenarios {
+  as_holder(() => {
+    for input in [
+      homemade_proof("ann\" \r\n\u{1b}[2K\u{9b}\u{202e}"),
+      `{"\nVerified: \u001b[1A\u202e":1}` + "\n{issued_root}",
+      "{bo_proof.replace(":3400,", ":3401,")}\n{issued_root}",
+      "{bo_proof.replace(":10969,", ":{Int.max_value()},")}\n{issued_root}",
+    ] {
+      [line, its_root] = input.lines() else panic("a proof and a root")
+      expect verify_sent(line, its_root) == run_command("", input: input)
+    }
+  })
+}
+
+fn expect_mistake(arguments: Str, message: Str) {
+  expect run_command(arguments, input: "{issued_root}\n")
+    == CommandResult { exit_code: 2, stderr: "sumtree: {message} (see --help)\n" }
+}
+
+test "a mistake in the options exits with 2, whatever the file holds" with scenarios {
+  with_ledger(() => {
+    write_file("bo.json", each("{bo_proof}\n", "forged"))
+    expect_mistake("--verify bo.json", "--verify needs --root ROOT, the published root")
+    expect_mistake("--root {issued_root}", "--root needs --verify FILE")
+    expect_mistake("ledger.csv --root {issued_root}", "--root needs --verify FILE")
+
+    both = "--verify bo.json --root {issued_root}"
+    expect_mistake("{both} ledger.csv", "--verify can't be used with a ledger")
+    expect_mistake("{both} --secret new", "--verify can't be used with --secret")
+    expect_mistake("{both} --out q1", "--verify can't be used with --out")
+    expect read_file("new") is none
+
+    for typed in ["", issued_root[..64], issued_root[1..], "{issued_root} quit"] {
+      expect_mistake(
+        "--verify bo.json --root '{typed}'",
+        "--root has to be 64 hex digits, a colon and the total in cents",
+      )
+    }
+  })
+}
+
+test "a file that can't be read exits with 2" with scenarios {
+  as_holder(() => {
+    write_file("mail/bo.json", bo_proof)
+    main_host().edit_disk(disk => { disk.denied = ["mail/bo.json"] })
+    for (path, reason) in [
+      ("x", "no such file or folder"),
+      ("mail", "it's a folder"),
+      ("mail/bo.json", "access is denied"),
+    ] {
+      expect run_command("--verify {path} --root {issued_root}")
+        == CommandResult { exit_code: 2, stderr: "sumtree: \"{path}\": {reason}\n" }
+    }
+  })
+}
