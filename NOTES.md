@@ -47,3 +47,5 @@ None.
   mistake in those, or a file that can't be read, exits with 2, and is never "NOT verified".
 - Its file has to hold one proof, of any length, and nothing else but a byte-order mark at its
   start. Its lines are joined as a paste's are, but a blank one doesn't end it.
+- In that file, a line may also be broken inside a character. Lines of only spaces are dropped, even
+  in quotes, unless the proof verifies with all of them kept, as a wrapped account's would be.

@@ -4,7 +4,7 @@
 // even if there's a mistake in the middle. `formats.read_proof` judges the text afterwards.
 import unicode
 
-const line_breaks = ascii_set("\r\n")
+pub const line_breaks = ascii_set("\r\n")
 
 type Place = outside_quotes | in_quotes | after_backslash
 

@@ -1,10 +1,11 @@
 // Verifies a proof that was sent as a file. All of the file is the sender's, so none of it is ever
 // taken for a root or a command.
 import io
+import unicode
 import ./inclusion { Proof }
 import ./messages { Unmet }
 import ./node { Node }
-import ./paste { Paste }
+import ./paste { Paste, line_breaks }
 import ./verdicts { not_verified, print_verified, verified_proof }
 
 const byte_order_mark = "\u{feff}"
@@ -22,12 +23,40 @@ pub fn verify(path: Path, root: Node) -> Bool {
 
 // Fails unless the file holds a proof that verifies, and nothing else.
 fn proof_in(contents: [u8], root: Node) -> Proof {
-  text = contents.utf8() else fail not_verified("that isn't a proof: it isn't UTF-8 text")
-  verified_proof(joined(text.trim_prefix(byte_order_mark)), root)
+  text = with_whole_chars(contents).into_text()
+    else fail not_verified("that isn't a proof: it isn't UTF-8 text")
+  lines = text.trim_prefix(byte_order_mark).split_in(line_breaks).list()
+  filled = lines.filter(line => not unicode.trim(line).is_empty())
+
+  // A line of spaces is blank, unless it was cut from a wrapped account. Only the root can tell.
+  verified_proof(joined(filled), root) catch unmet {
+    verified_proof(joined(lines), root) catch _ { fail unmet }
+  }
 }
 
-fn joined(lines: Str) -> Text {
+// A program that wraps by bytes, as `fold` does, may break a line in the middle of a character.
+fn with_whole_chars(contents: [u8]) -> List<u8> {
+  var mended = List<u8>()
+  for byte in contents {
+    continues_char = byte is 0x80..=0xbf
+    while continues_char and mended.last() is some(last) and line_breaks.has(last) {
+      _ = mended.pop()
+    }
+
+    mended.push(byte)
+  }
+
+  mended
+}
+
+fn joined(lines: [Str]) -> Text {
   var pasted = Paste.new()
-  pasted.add(lines)
+  for line in lines { pasted.add(line) }
+
+  // The JSON reader would skip it, though it wasn't at the file's start.
+  if pasted.text.starts_with(byte_order_mark) {
+    fail not_verified("that isn't a proof: it has a stray byte-order mark")
+  }
+
   pasted.text
 }
