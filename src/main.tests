@@ -1,5 +1,6 @@
 // These tests run the real main on a simulated machine.
 import json
+import printf
 import tasks
 import extra/tui
 import server/scenarios {
@@ -593,6 +594,32 @@ test "a file is verified whatever is on standard input, and no secret is made" w
     expect verify_sent("{bo_proof}\n", issued_root, input)
       == CommandResult { stdout: bo_is_verified }
     expect read_file("sumtree.secret") is none
+  })
+}
+
+type Holders = List<(Text, u32)> where it.size <= 4
+
+test "every export verifies against its own root, and no other ledger's" (holders: Holders)
+    with scenarios {
+  with_ledger(() => {
+    // The marks keep the accounts apart, and keep any spaces at their ends from being dropped.
+    var accounts = List<Text>(), ledger = "{sample}"
+    for at, (name, balance) in holders {
+      accounts.push("{at}<{printf.replace_control_chars(name)}>")
+      ledger.add("\"{accounts[at].replace("\"", "\"\"")}\",{balance}\n")
+    }
+
+    write_file("ledger.csv", ledger + "di,1\n")
+    for account in accounts + ["bo"] {
+      [_, _, root_line, saved] = run_command("ledger.csv", input: "export {account}\ny\n").stdout
+          .lines()
+        else panic("a summary and an export")
+      path = saved.trim_prefix("Saved ").trim_suffix(".")
+      run = run_command("--verify {path} --root {root_line.trim_prefix("Root:")}")
+      expect run.exit_code == 0 and run.stdout.ends_with("\n{root_line}\n")
+      expect run.stdout.starts_with("Verified: {json.quote(account)} is counted")
+      expect run_command("--verify {path} --root {root}").exit_code == 1
+    }
   })
 }
 

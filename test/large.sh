@@ -9,6 +9,11 @@ root=$(sed -n 's/^Root: *//p' out)
 
 { cat exports/account-765432.json; echo "$root"; } | "$PROGRAM" > out
 grep -qF 'Verified: "account-765432" is counted with 765,432 cents' out
+"$PROGRAM" --verify exports/account-765432.json --root "$root" | cmp - out
+
+# A file may be of any length. This one has a line for each byte, and then millions of blank ones.
+{ fold -b -w 1 exports/account-765432.json; yes ' ' | head -n 3000000; } > long.json
+timeout 20 "$PROGRAM" --verify long.json --root "$root" | cmp - out
 
 cat ledger.csv ledger.csv > twice.csv
 code=0
@@ -23,5 +28,10 @@ for line in ',1234567' ',"}"' ',{"sum": 1}'; do
   code=0
   timeout 20 "$PROGRAM" < paste 2> err || code=$?
   [ "$code" = 1 ] || { echo "a paste of $line: expected exit code 1, but got $code"; exit 1; }
+  grep -qF "that isn't a proof" err
+
+  code=0
+  timeout 20 "$PROGRAM" --verify paste --root "$root" 2> err || code=$?
+  [ "$code" = 1 ] || { echo "a file of $line: expected exit code 1, but got $code"; exit 1; }
   grep -qF "that isn't a proof" err
 done

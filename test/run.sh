@@ -40,12 +40,26 @@ expect_mode exports/bo.json -rw-------
 
 # This is how README.md says to verify a file.
 verify_file() {
+  "$PROGRAM" --verify "$1" --root "$2"
+}
+
+# Scripts from before there were options do it this way.
+verify_by_pipe() {
   printf 'verify %s\n%s\n' "$(tr -d '\r\n' < "$1")" "$2" | "$PROGRAM"
 }
 
 root=$(sed -n 's/^Root: *//p' out)
-expect_exit 0 verify_file exports/bo.json "$root"
-expect_text out 'Verified: "bo" is counted with 34 cents'
+for verify in verify_file verify_by_pipe; do
+  expect_exit 0 "$verify" exports/bo.json "$root"
+  expect_text out 'Verified: "bo" is counted with 34 cents'
+done
+
+# The file may be anywhere. Standard input is left unread, and nothing is made in the folder.
+mkdir holder
+cp exports/bo.json sent.json
+echo unread | (cd holder && verify_file ../sent.json "$root" && cat) > out
+expect_text out unread
+rmdir holder
 
 # A file can't answer the question about the root itself, or skip the check.
 echo 'bo,34' > forged.csv
@@ -54,9 +68,16 @@ echo 'proof bo' | expect_exit 0 "$PROGRAM" forged.csv
 echo quit > quit.json
 : > empty.json
 for file in forged.json quit.json empty.json; do
-  expect_exit 1 verify_file "$file" "$root"
-  expect_text err 'NOT verified'
+  for verify in verify_file verify_by_pipe; do
+    expect_exit 1 "$verify" "$file" "$root"
+    expect_text err 'NOT verified'
+  done
 done
+
+# Nor can a name or a root that looks like an option get exit code 0 out of it.
+expect_exit 2 verify_file --help "$root"
+expect_exit 2 verify_file exports/bo.json --help
+expect_exit 2 verify_file - "$root" < exports/bo.json
 
 printf 'ann,1200\nbo,-34\n' > negative.csv
 expect_exit 1 "$PROGRAM" negative.csv
