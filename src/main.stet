@@ -41,6 +41,8 @@ fn Options.export_folder(self) -> Path {
   if @out is some(folder) { folder.path() } else { "exports" }
 }
 
+spec fn Options.is_for_file(self) -> Bool { @verify is not none or @root is not none }
+
 fn load_audit(options: Options) -> Audit? {
   file = try options.ledger
   ledger = ledger_csv.read(io.read(file.path()))
@@ -79,6 +81,26 @@ fn report_refusal(refused: ledger_csv.Refused) -> u8 {
 }
 
 fn main() -> u8 {
+  // With either option, there's no prompt, ledger or secret, and only a verified proof exits
+  // with 0.
+  claim before session.run(_, _) {
+    every cli.read<Options>(_, _, _, _, _) returned options { not options.is_for_file() }
+  }
+
+  claim before load_audit(options) { not options.is_for_file() }
+  claim every cli.read<Options>(_, _, _, _, _) returned options {
+    if options.is_for_file() { (result == 0) == proof_file.verify returned true }
+  }
+
+  claim before proof_file.verify(path, root) {
+    any cli.read<Options>(_, _, _, _, _) returned options {
+      options.verify is some(file)
+        and path == file.path()
+        and options.root is some(typed)
+        and formats.read_root(unicode.trim(typed)) == root
+    }
+  }
+
   system.private_file_modes()
   options = cli.read<Options>("sumtree") catch e { return cli.report(e) }
   run(options) catch e {

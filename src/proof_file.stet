@@ -11,7 +11,14 @@ import ./verdicts { not_verified, print_verified, verified_proof }
 const byte_order_mark = "\u{feff}"
 
 // Prints the verdict, and returns true if the proof is verified.
-pub fn verify(path: Path, root: Node) -> Bool {
+pub fn verify(path: Path, root: Node) -> Bool uses files.read, Console, Stderr {
+  claim (succeeds and result) == print_verified called
+  claim if not (succeeds and result) { io.printed() == [] }
+  claim before io.read(from, _) { from == path }
+  claim before print_verified(shown, against) {
+    against == root and any io.read(_, _) returned contents { shown == proof_in(contents, root) }
+  }
+
   shown = proof_in(io.read(path), root) catch Unmet(unmet) {
     unmet.print()
     return false
@@ -23,6 +30,8 @@ pub fn verify(path: Path, root: Node) -> Bool {
 
 // Fails unless the file holds a proof that verifies, and nothing else.
 fn proof_in(contents: [u8], root: Node) -> Proof {
+  claim if succeeds { result.verify(root) == :verified }
+
   text = with_whole_chars(contents).into_text()
     else fail not_verified("that isn't a proof: it isn't UTF-8 text")
   lines = text.trim_prefix(byte_order_mark).split_in(line_breaks).list()

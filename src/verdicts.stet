@@ -7,6 +7,10 @@ import ./node { Node }
 
 // Fails with the reason, unless the text is a proof that verifies.
 pub fn verified_proof(text: Str, root: Node) -> Proof {
+  claim if succeeds {
+    result == formats.read_proof(text) and result.verify(root) == :verified
+  }
+
   shown = formats.read_proof(text) catch json.Error(e) {
     fail not_verified("that isn't a proof: {e}")
   }
