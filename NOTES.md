@@ -49,3 +49,4 @@ None.
   start. Its lines are joined as a paste's are, but a blank one doesn't end it.
 - In that file, a line may also be broken inside a character. Lines of only spaces are dropped, even
   in quotes, unless the proof verifies with all of them kept, as a wrapped account's would be.
+- If `--verify` or `--root` is given twice, the last one counts, as with any option.
