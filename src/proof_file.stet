@@ -34,12 +34,10 @@ fn proof_in(contents: [u8], root: Node) -> Proof {
 
   text = with_whole_chars(contents).into_text()
     else fail not_verified("that isn't a proof: it isn't UTF-8 text")
-  lines = text.trim_prefix(byte_order_mark).split_in(line_breaks).list()
-  filled = lines.filter(line => not unicode.trim(line).is_empty())
 
   // A line of spaces is blank, unless it was cut from a wrapped account. Only the root can tell.
-  verified_proof(joined(filled), root) catch unmet {
-    verified_proof(joined(lines), root) catch _ { fail unmet }
+  verified_proof(joined(text, keeps_blank_lines: false), root) catch unmet {
+    verified_proof(joined(text, keeps_blank_lines: true), root) catch _ { fail unmet }
   }
 }
 
@@ -58,9 +56,11 @@ fn with_whole_chars(contents: [u8]) -> List<u8> {
   mended
 }
 
-fn joined(lines: [Str]) -> Text {
+fn joined(text: Str, keeps_blank_lines: Bool) -> Text {
   var pasted = Paste.new()
-  for line in lines { pasted.add(line) }
+  for line in text.trim_prefix(byte_order_mark).replace("\r", "\n").split('\n') {
+    if keeps_blank_lines or not unicode.trim(line).is_empty() { pasted.add(line) }
+  }
 
   // The JSON reader would skip it, though it wasn't at the file's start.
   if pasted.text.starts_with(byte_order_mark) {
