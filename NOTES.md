@@ -18,6 +18,10 @@ None.
    verifies against the root that I gave. Nothing in the file or on standard input can choose
    another root, or run a command.
 9. Every exported proof verifies that way against the root that it was issued from.
+10. Once `issue` has saved its index, the folder holds exactly one proof per account, and passes
+    `--verify-all` against that ledger's root.
+11. A batch passes only if verified proofs of different accounts add up to exactly my root's total.
+12. With a ledger and `--root`, no proof is shown or saved for another root.
 
 ## Other rules
 - Rows are numbered by their line in the file, counting the header and blank lines.
@@ -30,13 +34,23 @@ None.
   into smaller shares.
 - The order of the rows doesn't change the root.
 - One secret can serve many ledgers. A damaged one is reported, and never replaced.
-- The secret and the exports can be read only by the user who made them, even if an export
-  replaces a file that others could read.
+- With a ledger and `--root`, the root is read first, then the ledger, and then the secret. The first
+  that's at fault decides the exit code. No secret is made.
+- If the tree has another root, both totals are given if they differ. Otherwise the rows or the
+  secret are blamed.
+- The secret, the exports and a batch's index can be read only by the user who made them, even if an
+  export replaces a file that others could read.
 - An export's name is the percent-encoded identifier, cut short with a hash if it's very long.
 - An export never replaces another account's proof, even after a yes. So on a disk that ignores
-  case, as a Mac's does, `Ann` and `ann` need a folder each.
-- Declining an export isn't a failure. In a pipe, the line after `export` is its answer, even if
-  the export can't be made.
+  case, as a Mac's does, exports of `Ann` and `ann` need a folder each.
+- Declining an export or a batch isn't a failure. In a pipe, the line after `export` or `issue` is
+  its answer, even if the command fails.
+- `issue` needs a folder that's missing or empty, and a hidden file counts. It looks before it asks,
+  and again after a yes. If anything else turns up there as it writes, it fails and saves no index.
+- In a batch, all the names that would differ only in case get a `+` and their account's hash, as a
+  very long one does.
+- The index is saved last, and its lines end in LF. An `issue` that fails or is stopped leaves the
+  proofs that it had written, so the folder has to be emptied before another try.
 - A proof doesn't carry its root. With a ledger loaded, an empty root means that ledger's.
 - A pasted proof may be broken into lines anywhere. The breaks are dropped, and so are the spaces
   beside them unless they're in quotes. It ends at the line that closes its braces.
@@ -49,4 +63,10 @@ None.
   start. Its lines are joined as a paste's are, but a blank one doesn't end it.
 - In that file, a line may also be broken inside a character. Lines of only spaces are dropped, even
   in quotes, unless the proof verifies with all of them kept, as a wrapped account's would be.
-- If `--verify` or `--root` is given twice, the last one counts, as with any option.
+- `--verify-all` has the same rules for its options and for each file, and can't go with `--verify`.
+- It judges the files whose names end in `.json`, in lower case, even hidden ones. A folder or a pipe
+  with such a name is ignored. A link that's broken or leads out of the folder can't be read.
+- If anything can't be read, it exits with 2, and says nothing of the other files.
+- Of the files that verify for one account, the first in byte order of names is counted, and the
+  others are at fault. Names are shown in quotes, as a sender's account is.
+- If `--verify`, `--verify-all` or `--root` is given twice, the last one counts, as with any option.
