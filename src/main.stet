@@ -1,4 +1,4 @@
-// sumtree [LEDGER] [--secret FILE] [--out FOLDER]
+// sumtree [LEDGER [--root ROOT]] [--secret FILE] [--out FOLDER]
 // sumtree --verify FILE --root ROOT
 import cli
 import io
@@ -8,6 +8,8 @@ import ./audit { Audit }
 import ./exports
 import ./formats
 import ./ledger_csv
+import ./messages { cents }
+import ./node { Node }
 import ./proof_file
 import ./secret_file
 import ./session
@@ -22,7 +24,7 @@ data Options {
   secret_file: cli.File?,  // the secret that hides balances, made if it's missing (sumtree.secret)
   out: cli.File?,          // where proofs are exported (exports)
   verify: cli.File?,       // check the proof in this file against --root, with no prompt
-  root: Text?,             // the published root, as HASH:TOTAL
+  root: Text?,             // the published root, as HASH:TOTAL, which a ledger has to match
 }
 
 Options is cli.Cli {
@@ -41,35 +43,57 @@ fn Options.export_folder(self) -> Path {
   if @out is some(folder) { folder.path() } else { "exports" }
 }
 
-spec fn Options.is_for_file(self) -> Bool { @verify is not none or @root is not none }
+spec fn Options.is_for_file(self) -> Bool { @verify is not none }
+
+// The ledger and the secret give another root than the published one.
+data OtherRoot { built: Node, published: Node }
+
+data MissingSecret {}
 
 fn load_audit(options: Options) -> Audit? {
+  if options.root is some(typed) { return load_published(options, typed) }
   file = try options.ledger
   ledger = ledger_csv.read(io.read(file.path()))
   Audit.of(ledger, secret_file.load(options.secret_path()))
 }
 
+// No secret is made, since a new one could never give a root that's already published.
+fn load_published(options: Options, typed: Str) -> Audit {
+  file = options.ledger else fail bad_options("--root needs --verify FILE, or a ledger")
+  published = published_root(typed)
+  ledger = ledger_csv.read(io.read(file.path()))
+  key = secret_file.load_existing(options.secret_path()) catch io.Error { reason: :missing, .. } {
+    fail MissingSecret {}
+  }
+
+  audit = Audit.of(ledger, key)
+  if audit.root != published { fail OtherRoot { built: audit.root, published } }
+  audit
+}
+
 fn run(options: Options) -> u8 {
-  is_done = if options.verify is none and options.root is none {
-    session.run(load_audit(options), options.export_folder())
+  is_done = if options.verify is some(file) {
+    verify_file(options, file)
   } else {
-    verify_file(options)
+    session.run(load_audit(options), options.export_folder())
   }
 
   if is_done { 0 } else { 1 }
 }
 
 // The options are judged before the file is, so that a mistyped root can't look like a forgery.
-fn verify_file(options: Options) -> Bool {
-  file = options.verify else fail bad_options("--root needs --verify FILE")
+fn verify_file(options: Options, file: cli.File) -> Bool {
   typed = options.root else fail bad_options("--verify needs --root ROOT, the published root")
   if options.ledger is not none { fail bad_options("--verify can't be used with a ledger") }
   if options.secret_file is not none { fail bad_options("--verify can't be used with --secret") }
   if options.out is not none { fail bad_options("--verify can't be used with --out") }
 
-  root = formats.read_root(unicode.trim(typed))
+  proof_file.verify(file.path(), published_root(typed))
+}
+
+fn published_root(typed: Str) -> Node {
+  formats.read_root(unicode.trim(typed))
     else fail bad_options("--root has to be 64 hex digits, a colon and the total in cents")
-  proof_file.verify(file.path(), root)
 }
 
 fn bad_options(message: LogLine) -> cli.Error { cli.invalid("sumtree", message) }
@@ -80,9 +104,20 @@ fn report_refusal(refused: ledger_csv.Refused) -> u8 {
   1
 }
 
+fn report_other_root(other: OtherRoot) -> u8 {
+  OtherRoot { built, published } = other
+  reason = if built.sum == published.sum {
+    "The totals agree, so the rows or the secret differ."
+  } else {
+    "The ledger's total is {cents(built.sum)}, but the published one is {cents(published.sum)}."
+  }
+
+  io.print_error("sumtree: this is not the published root. {reason}")
+  1
+}
+
 fn main() -> u8 {
-  // With either option, there's no prompt, ledger or secret, and only a verified proof exits
-  // with 0.
+  // With --verify, there's no prompt, ledger or secret, and only a verified proof exits with 0.
   claim before session.run(_, _) {
     every cli.read<Options>(_, _, _, _, _) returned options { not options.is_for_file() }
   }
@@ -107,6 +142,8 @@ fn main() -> u8 {
     match e {
       cli.Error(invalid) => cli.report(invalid)
       ledger_csv.Refused(refused) => report_refusal(refused)
+      OtherRoot(other) => report_other_root(other)
+      MissingSecret(_) => io.report(2, "sumtree: {options.secret_path()}: the secret is missing")
       secret_file.Damaged(_) =>
         io.report(2, "sumtree: {options.secret_path()}: a secret is 64 hex digits")
       else => io.report(2, "sumtree: {e}")

@@ -4,8 +4,8 @@ import printf
 import tasks
 import extra/tui
 import server/scenarios {
-  CommandResult, HostProcess, becomes_true, main_host, read_file, run_command, start_command,
-  write_file,
+  CommandResult, HostProcess, becomes_true, main_host, read_file, remove_file, run_command,
+  start_command, write_file,
 }
 import ./commands
 import ./formats
@@ -533,7 +533,7 @@ test "a proof is pasted on a terminal" with scenarios {
   })
 }
 
-// The rest is about --verify and --root. These proofs were all issued from `issued_root`.
+// This part is about --verify and --root. These proofs were all issued from `issued_root`.
 const issued_root = "30c10091f14b18be989e175068639b2688af0e6f6275c79a17b9367ffb7660b2:9999900"
 const root_without_bo = "e7062d0d77896b733d9052c485cc49dbc2566a9f0e1020566b02a0d7b401bc3a:9996500"
 
@@ -693,8 +693,7 @@ test "a mistake in the options exits with 2, whatever the file holds" with scena
   with_ledger(() => {
     write_file("bo.json", each("{bo_proof}\n", "forged"))
     expect_mistake("--verify bo.json", "--verify needs --root ROOT, the published root")
-    expect_mistake("--root {issued_root}", "--root needs --verify FILE")
-    expect_mistake("ledger.csv --root {issued_root}", "--root needs --verify FILE")
+    expect_mistake("--root {issued_root}", "--root needs --verify FILE, or a ledger")
 
     both = "--verify bo.json --root {issued_root}"
     expect_mistake("{both} ledger.csv", "--verify can't be used with a ledger")
@@ -723,5 +722,78 @@ test "a file that can't be read exits with 2" with scenarios {
       expect run_command("--verify {path} --root {issued_root}")
         == CommandResult { exit_code: 2, stderr: "sumtree: \"{path}\": {reason}\n" }
     }
+  })
+}
+
+// The rest is about a round: a published root, a batch of proofs, and the check of that batch.
+const round_ledger = "account,balance\nann,120000\nAnn,5\n\"Bo, Inc.\",3400\nissue,0\ncy,9876500\n"
+const round_secret = "000102030405060708090a0b0c0d0e0f101112131415161718191a1b1c1d1e1f\n"
+const round_root = "71d37bc1d071a29f22a44235e7edbd64c6d553f4911bdd14a2e7e2e67f5a9685:9999905"
+const round_summary = "Accounts: 5\nTotal:    9,999,905 cents\nRoot:     {round_root}\n"
+
+fn in_round(scene: fn()) {
+  scenarios.run(
+    main,
+    autostart: false,
+    files: [("ledger.csv", round_ledger), ("sumtree.secret", round_secret)],
+    scene,
+  )
+}
+
+fn run_held(input: Str) -> CommandResult {
+  run_command("ledger.csv --root {round_root}", input: input)
+}
+
+test "a ledger that has the published root gets the usual session" with scenarios {
+  in_round(() => {
+    input = "ann\nproof Ann\nexport cy\ny\n"
+    held = run_held(input)
+    expect held.exit_code == 0 and held.stdout.starts_with(round_summary)
+    expect holder_of("exports/cy.json") == "cy"
+    expect held == run_command("ledger.csv", input: input)
+  })
+}
+
+test "with other rows or another secret, no command is run" with scenarios {
+  in_round(() => {
+    if each(true, false) {
+      write_file("ledger.csv", round_ledger.replace("120000", "119000").replace("3400", "4400"))
+    } else {
+      write_file("sumtree.secret", sample_secret)
+    }
+
+    expect run_held(each("proof ann\nissue\ny\n", "export ann\ny\n")) == CommandResult {
+      exit_code: 1,
+      stderr: "sumtree: this is not the published root. "
+        + "The totals agree, so the rows or the secret differ.\n",
+    }
+
+    expect not main_host().edit_disk(disk => disk.is_folder("exports"))
+  })
+}
+
+test "a total that isn't the published one is given beside it, even if the hash is right"
+    with scenarios {
+  in_round(() => {
+    expect run_command("ledger.csv --root {round_root[..64]}:1", input: "root\n") == CommandResult {
+      exit_code: 1,
+      stderr: "sumtree: this is not the published root. "
+        + "The ledger's total is 9,999,905 cents, but the published one is 1 cent.\n",
+    }
+  })
+}
+
+test "with --root, a missing secret or a bad root exits with 2, and no secret is made"
+    with scenarios {
+  in_round(() => {
+    remove_file("sumtree.secret")
+    expect run_held("issue\ny\n")
+      == CommandResult { exit_code: 2, stderr: "sumtree: sumtree.secret: the secret is missing\n" }
+    expect_mistake(
+      "ledger.csv --root '{each("", round_root[..64])}'",
+      "--root has to be 64 hex digits, a colon and the total in cents",
+    )
+
+    expect read_file("sumtree.secret") is none
   })
 }

@@ -24,6 +24,10 @@ pub fn load(path: Path) -> Secret {
     create(path) catch io.Error { reason: :exists, .. } {}
   }
 
+  load_existing(path)
+}
+
+pub fn load_existing(path: Path) -> Secret uses files.read {
   formats.read_hash(io.read(path).trim()) else fail Damaged {}
 }
 
