@@ -3,7 +3,7 @@ import io
 import json
 import printf
 
-// A command couldn't be done, or a proof wasn't verified. A session goes on after it.
+// A command couldn't be done. A session goes on after it.
 pub data Unmet { message: Text }
 
 // The message may hold a sender's text.

@@ -3,10 +3,9 @@
 import io
 import unicode
 import ./inclusion { Proof }
-import ./messages { Unmet }
 import ./node { Node }
 import ./paste { Paste, line_breaks }
-import ./verdicts { not_verified, print_verified, verified_proof }
+import ./verdicts { Rejection, not_verified, print_verified, verified_proof }
 
 const byte_order_mark = "\u{feff}"
 
@@ -19,8 +18,8 @@ pub fn verify(path: Path, root: Node) -> Bool uses files.read, Console, Stderr {
     against == root and any io.read(_, _) returned contents { shown == proof_in(contents, root) }
   }
 
-  shown = proof_in(io.read(path), root) catch Unmet(unmet) {
-    unmet.print()
+  shown = proof_in(io.read(path), root) catch Rejection(rejection) {
+    rejection.print()
     return false
   }
 
@@ -36,8 +35,8 @@ fn proof_in(contents: [u8], root: Node) -> Proof {
     else fail not_verified("that isn't a proof: it isn't UTF-8 text")
 
   // A line of spaces is blank, unless it was cut from a wrapped account. Only the root can tell.
-  verified_proof(joined(text, keeps_blank_lines: false), root) catch unmet {
-    verified_proof(joined(text, keeps_blank_lines: true), root) catch _ { fail unmet }
+  verified_proof(joined(text, keeps_blank_lines: false), root) catch rejection {
+    verified_proof(joined(text, keeps_blank_lines: true), root) catch _ { fail rejection }
   }
 }
 

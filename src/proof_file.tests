@@ -42,7 +42,7 @@ test "a byte-order mark is only ignored at the start of a file" {
   (issued, root) = sample()
   line = formats.write_proof(issued)
   contents = each("\u{feff}\u{feff}{line}", "\n\u{feff}{line}", " \u{feff}{line}", "{line}\u{feff}")
-  expect proof_in(contents, root) fails Unmet { .. }
+  expect proof_in(contents, root) fails Rejection { .. }
 }
 
 test "no byte but a space can be added to a file, or put in place of another" {
@@ -51,9 +51,9 @@ test "no byte but a space can be added to a file, or put in place of another" {
   byte = each(u8(0), 0x1a, '7', '}', 0x80, 0xc3, 0xff)
   for at in 0..=line.size {
     (before, after) = (line.bytes[..at], line.bytes[at..])
-    expect proof_in(concat([before, "\n", [byte], after]), root) fails Unmet { .. }
+    expect proof_in(concat([before, "\n", [byte], after]), root) fails Rejection { .. }
     if after.first() is some(first) and first != byte {
-      expect proof_in(concat([before, [byte], after[1..]]), root) fails Unmet { .. }
+      expect proof_in(concat([before, [byte], after[1..]]), root) fails Rejection { .. }
     }
   }
 }
@@ -61,6 +61,9 @@ test "no byte but a space can be added to a file, or put in place of another" {
 test "a file that's empty or cut short isn't verified" {
   (issued, root) = sample()
   line = formats.write_proof(issued)
-  for size in 0..line.size { expect proof_in(line.bytes[..size], root) fails Unmet { .. } }
-  expect proof_in(each("\n \n", "\u{feff}"), root) fails Unmet { .. }
+  for size in 0..line.size {
+    expect proof_in(line.bytes[..size], root) fails Rejection { .. }
+  }
+
+  expect proof_in(each("\n \n", "\u{feff}"), root) fails Rejection { .. }
 }

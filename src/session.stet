@@ -10,7 +10,7 @@ import ./messages { Unmet, cents, quoted }
 import ./node { Node }
 import ./paste { Paste }
 import ./questions { Questions }
-import ./verdicts { not_verified, print_verified, verified_proof }
+import ./verdicts { Rejection, not_verified, print_verified, verified_proof }
 
 // Without an audit, a session can only verify proofs, as an account holder does.
 type Session { audit: Audit?, export_folder: Path, questions: Questions }
@@ -29,8 +29,13 @@ pub fn run(take audit: Audit?, export_folder: Path) -> Bool {
     }
 
     if command is :quit { break }
-    session.perform(command) catch Unmet(unmet) {
-      unmet.print()
+    session.perform(command) catch e {
+      match e {
+        Unmet(unmet) => unmet.print()
+        Rejection(rejection) => rejection.print()
+        else => fail e
+      }
+
       is_all_done = false
     }
   }

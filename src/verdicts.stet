@@ -5,6 +5,11 @@ import ./inclusion { Proof }
 import ./messages { Unmet, cents, quoted }
 import ./node { Node }
 
+// Why something isn't verified.
+pub data Rejection { reason: Text }
+
+pub fn Rejection.print(self) { Unmet { message: "NOT verified: {@reason}" }.print() }
+
 // Fails with the reason, unless the text is a proof that verifies.
 pub fn verified_proof(text: Str, root: Node) -> Proof {
   claim if succeeds {
@@ -33,4 +38,4 @@ pub fn print_verified(shown: Proof, root: Node) {
   Console.print("Root:     {formats.write_root(root)}")
 }
 
-pub fn not_verified(reason: Str) -> Unmet { Unmet { message: "NOT verified: {reason}" } }
+pub fn not_verified(reason: Str) -> Rejection { Rejection { reason } }
