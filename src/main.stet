@@ -1,5 +1,6 @@
 // sumtree [LEDGER [--root ROOT]] [--secret FILE] [--out FOLDER]
 // sumtree --verify FILE --root ROOT
+// sumtree --verify-all FOLDER --root ROOT
 import cli
 import io
 import system
@@ -11,6 +12,7 @@ import ./ledger_csv
 import ./messages { cents }
 import ./node { Node }
 import ./proof_file
+import ./proof_folder
 import ./secret_file
 import ./session
 
@@ -24,6 +26,7 @@ data Options {
   secret_file: cli.File?,  // the secret that hides balances, made if it's missing (sumtree.secret)
   out: cli.File?,          // where proofs are exported (exports)
   verify: cli.File?,       // check the proof in this file against --root, with no prompt
+  verify_all: cli.File?,   // check that the proofs in this folder cover the whole total of --root
   root: Text?,             // the published root, as HASH:TOTAL, which a ledger has to match
 }
 
@@ -32,6 +35,7 @@ Options is cli.Cli {
   secret_file as "--secret FILE",
   out as "--out FOLDER",
   verify as "--verify FILE",
+  verify_all as "--verify-all FOLDER",
   root as "--root ROOT"
 }
 
@@ -43,7 +47,7 @@ fn Options.export_folder(self) -> Path {
   if @out is some(folder) { folder.path() } else { "exports" }
 }
 
-spec fn Options.is_for_file(self) -> Bool { @verify is not none }
+spec fn Options.is_for_files(self) -> Bool { @verify is not none or @verify_all is not none }
 
 // The ledger and the secret give another root than the published one.
 data OtherRoot { built: Node, published: Node }
@@ -59,7 +63,8 @@ fn load_audit(options: Options) -> Audit? {
 
 // No secret is made, since a new one could never give a root that's already published.
 fn load_published(options: Options, typed: Str) -> Audit {
-  file = options.ledger else fail bad_options("--root needs --verify FILE, or a ledger")
+  file = options.ledger
+    else fail bad_options("--root needs --verify FILE, --verify-all FOLDER or a ledger")
   published = published_root(typed)
   ledger = ledger_csv.read(io.read(file.path()))
   key = secret_file.load_existing(options.secret_path()) catch io.Error { reason: :missing, .. } {
@@ -73,7 +78,13 @@ fn load_published(options: Options, typed: Str) -> Audit {
 
 fn run(options: Options) -> u8 {
   is_done = if options.verify is some(file) {
-    verify_file(options, file)
+    if options.verify_all is not none {
+      fail bad_options("--verify can't be used with --verify-all")
+    }
+
+    proof_file.verify(file.path(), root_to_verify(options, "--verify"))
+  } else if options.verify_all is some(folder) {
+    proof_folder.verify(folder.path(), root_to_verify(options, "--verify-all"))
   } else {
     session.run(load_audit(options), options.export_folder())
   }
@@ -81,14 +92,14 @@ fn run(options: Options) -> u8 {
   if is_done { 0 } else { 1 }
 }
 
-// The options are judged before the file is, so that a mistyped root can't look like a forgery.
-fn verify_file(options: Options, file: cli.File) -> Bool {
-  typed = options.root else fail bad_options("--verify needs --root ROOT, the published root")
-  if options.ledger is not none { fail bad_options("--verify can't be used with a ledger") }
-  if options.secret_file is not none { fail bad_options("--verify can't be used with --secret") }
-  if options.out is not none { fail bad_options("--verify can't be used with --out") }
+// The options are judged before any file is, so that a mistyped root can't look like a forgery.
+fn root_to_verify(options: Options, option: LogLine) -> Node {
+  typed = options.root else fail bad_options("{option} needs --root ROOT, the published root")
+  if options.ledger is not none { fail bad_options("{option} can't be used with a ledger") }
+  if options.secret_file is not none { fail bad_options("{option} can't be used with --secret") }
+  if options.out is not none { fail bad_options("{option} can't be used with --out") }
 
-  proof_file.verify(file.path(), published_root(typed))
+  published_root(typed)
 }
 
 fn published_root(typed: Str) -> Node {
@@ -117,14 +128,15 @@ fn report_other_root(other: OtherRoot) -> u8 {
 }
 
 fn main() -> u8 {
-  // With --verify, there's no prompt, ledger or secret, and only a verified proof exits with 0.
+  // With --verify or --verify-all, there's no prompt, ledger or secret, and only what's verified
+  // exits with 0.
   claim before session.run(_, _) {
-    every cli.read<Options>(_, _, _, _, _) returned options { not options.is_for_file() }
+    every cli.read<Options>(_, _, _, _, _) returned options { not options.is_for_files() }
   }
 
-  claim before load_audit(options) { not options.is_for_file() }
+  claim before load_audit(options) { not options.is_for_files() }
   claim every cli.read<Options>(_, _, _, _, _) returned options {
-    if options.is_for_file() { (result == 0) == proof_file.verify returned true }
+    if options.verify is not none { (result == 0) == proof_file.verify returned true }
   }
 
   claim before proof_file.verify(path, root) {

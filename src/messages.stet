@@ -17,3 +17,5 @@ pub fn quoted(account: Str) -> Text {
 }
 
 pub fn cents(amount: Int) -> Text { amount.with_noun("cent", "cents") }
+
+pub fn proofs(count: Int) -> Text { count.with_noun("proof", "proofs") }

@@ -28,7 +28,7 @@ pub fn verify(path: Path, root: Node) -> Bool uses files.read, Console, Stderr {
 }
 
 // Fails unless the file holds a proof that verifies, and nothing else.
-fn proof_in(contents: [u8], root: Node) -> Proof {
+pub fn proof_in(contents: [u8], root: Node) -> Proof {
   claim if succeeds { result.verify(root) == :verified }
 
   text = with_whole_chars(contents).into_text()

@@ -1,0 +1,52 @@
+// Verifies a batch: a folder of proofs, which between them have to cover a root's whole total.
+import io
+import system
+import ./coverage { Coverage }
+import ./formats
+import ./messages { cents, proofs, quoted }
+import ./node { Node }
+import ./proof_file { proof_in }
+import ./verdicts { Rejection, not_verified }
+
+// Prints the verdict, and returns true if the batch passes. Nothing is printed until every file has
+// been read, so that one that can't be read never looks like a forgery.
+pub fn verify(folder: Path, root: Node) -> Bool uses files.read, Console, Stderr {
+  names = proof_names(folder)
+  if names.is_empty() {
+    not_verified("there are no proofs.").print()
+    return false
+  }
+
+  var covered = Coverage.new(root), rejections = List<Rejection>()
+  for name in names {
+    covered.add(name, proof_in(io.read("{folder}/{name}"), root)) catch Rejection(rejection) {
+      rejections.push(not_verified("{quoted(name)}: {rejection.reason}"))
+    }
+  }
+
+  if covered.cents != root.sum {
+    rejections.push(
+      not_verified("the proofs cover {covered.cents.with_commas()} of {cents(root.sum)}.")
+    )
+  }
+
+  for rejection in rejections { rejection.print() }
+  if not rejections.is_empty() { return false }
+
+  Console.print(
+    "Verified: the whole total of {cents(root.sum)} is covered by {proofs(names.size)}."
+  )
+  Console.print("Root:     {formats.write_root(root)}")
+  true
+}
+
+// The names of the files to judge, in byte order. That isn't the order of their text if one isn't
+// UTF-8.
+fn proof_names(folder: Path) -> List<Text> {
+  io.list_names(folder)
+    .filter(name => name.ends_with(".json") and not is_other_than_file("{folder}/{name}"))
+    .sorted_by(name => system.raw_name_bytes(name))
+}
+
+// This is false of a broken link, so that it's reported as a file that can't be read.
+fn is_other_than_file(path: Path) -> Bool { io.stat(path) is some(found) and found.kind != :file }
