@@ -6,6 +6,7 @@ pub type Command =
   | lookup(Text)
   | show_proof(Text)
   | export(Text)  // Even with no account, since in a pipe an answer follows it.
+  | issue
   | verify(pasted: Text)
   | root
   | help
@@ -17,6 +18,7 @@ pub const help = """
   lookup ACCOUNT   the same, for an identifier that looks like a command
   proof ACCOUNT    print the account's inclusion proof
   export ACCOUNT   save that proof in a file, after asking
+  issue            save every account's proof and an index of them, after asking
   verify           check a pasted proof against a published root, asking for each
   root             show the ledger's total and the root to publish
   help             show this list
@@ -32,6 +34,7 @@ pub fn parse(line: Str) -> Command {
   (_, padding) = unicode.split_suffix_where(line, char => char.is_space())
   match (word, argument) {
     ("", _) => :nothing
+    ("issue", "") => :issue
     ("root", "") => :root
     ("help", "") => :help
     ("quit", "") => :quit
@@ -59,6 +62,8 @@ test parse {
   "lookup  quit"   => :lookup("quit")
   "export Cy & Co" => :export("Cy & Co")
   "export"         => :export("")
+  "issue"          => :issue
+  "issue 12"       => :lookup("issue 12")
   "verify"         => :verify("")
   `verify {"a `    => :verify(`{"a `)
   `{"account":`    => :verify(`{"account":`)

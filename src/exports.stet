@@ -1,4 +1,4 @@
-// Saves an account's proof in a file, if the user agrees.
+// Saves an account's proof in a file, if the user agrees. A batch's files are named here too.
 import codec
 import io
 import json
@@ -39,13 +39,15 @@ pub fn save_proof(edit questions: Questions, folder: Path, issued: Proof) -> Pat
   if holder_of(path) is some(account) and account != issued.account { fail Taken { path, account } }
 
   io.make_folders(folder)
-  contents = "{formats.write_proof(issued)}\n"
+  contents = file_text(issued)
 
   // A file that appeared while the question was open isn't one that the user agreed to replace.
   // A plain `save` would keep the old file's permissions.
   if is_replacing { io.save_private(path, contents) } else { io.save_new(path, contents) }
   path
 }
+
+pub fn file_text(issued: Proof) -> Text { "{formats.write_proof(issued)}\n" }
 
 // Returns none unless there's a file with a proof in it.
 fn holder_of(path: Path) -> Text? {
@@ -54,12 +56,27 @@ fn holder_of(path: Path) -> Text? {
   formats.read_proof(text).account catch json.Error(_) { none }
 }
 
-// A long name is cut short, and a hash keeps it apart from the others. No other name has a +.
 fn file_name(account: Str) -> Text {
   stem = account.percent_encode(kept_in_names)
-  if stem.size <= max_stem_size { return "{stem}.json" }
+  if stem.size <= max_stem_size { "{stem}.json" } else { hashed_name(account) }
+}
+
+// A long name is cut short, and a hash keeps it apart from the others. No other name has a +.
+fn hashed_name(account: Str) -> Text {
+  stem = account.percent_encode(kept_in_names)
   digest = codec.hex(sha256.sha256(account))
   "{stem.first_bytes(max_stem_size - digest.size - 1)}+{digest}.json"
+}
+
+// Returns a name for each account, which is its export's unless another differs only in case. Then
+// neither keeps the plain name, since on some disks Ann.json would open ann's proof.
+pub fn names_apart(accounts: [Text]) -> List<Text> {
+  var counts = Map<Text, Int>()
+  for account in accounts { counts.increment(file_name(account).lower_ascii()) }
+  accounts.map(account => {
+    name = file_name(account)
+    if counts.get(name.lower_ascii()) == 1 { name } else { hashed_name(account) }
+  })
 }
 
 test file_name {

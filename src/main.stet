@@ -6,6 +6,7 @@ import io
 import system
 import unicode
 import ./audit { Audit }
+import ./batch
 import ./exports
 import ./formats
 import ./ledger_csv
@@ -17,14 +18,14 @@ import ./secret_file
 import ./session
 
 // Each of these has its own claims on when it writes.
-claim never uses files except [files.read, exports.save_proof, secret_file.load]
+claim never uses files except [files.read, exports.save_proof, batch.issue, secret_file.load]
 
 // Builds a Merkle sum tree from a ledger, and issues and verifies inclusion proofs at a prompt.
 // Without a ledger, it only verifies. To check a file that you were sent, use --verify and --root.
 data Options {
   ledger: cli.File?,       // a CSV file whose rows are account,balance, with balances in cents
   secret_file: cli.File?,  // the secret that hides balances, made if it's missing (sumtree.secret)
-  out: cli.File?,          // where proofs are exported (exports)
+  out: cli.File?,          // where proofs are exported or issued (exports)
   verify: cli.File?,       // check the proof in this file against --root, with no prompt
   verify_all: cli.File?,   // check that the proofs in this folder cover the whole total of --root
   root: Text?,             // the published root, as HASH:TOTAL, which a ledger has to match

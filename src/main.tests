@@ -1,4 +1,5 @@
 // These tests run the real main on a simulated machine.
+import csv
 import json
 import printf
 import system
@@ -950,5 +951,148 @@ test "a batch that can't be read exits with 2, and isn't judged" with scenarios 
       expect run_command("--verify-all {folder} --root {round_root}")
         == CommandResult { exit_code: 2, stderr: "sumtree: {message}\n" }
     }
+  })
+}
+
+fn names_in(folder: Str) -> List<Text> {
+  paths = main_host().edit_disk(disk => disk.files.keys())
+  paths.filter_map(path => path.strip_prefix("{folder}/").map(name => "{name}")).sorted()
+}
+
+const round_index = """
+  account,file
+  ann,ann+49915e0d7d4b402e3017d010bc1c0e83cac6c797d6c16e66340fe3268693a6a1.json
+  Ann,Ann+17239b6e250110330eda64a29c610bf146f89883371fab093feda03bec61b646.json
+  "Bo, Inc.",Bo%2C%20Inc..json
+  issue,issue.json
+  cy,cy.json
+
+  """
+const not_empty = "The batch wasn't issued: exports isn't empty. Use --out for another folder.\n"
+
+test "a round: the proofs are issued once, and pass together and alone" with scenarios {
+  in_round(() => {
+    answers = """
+      "issue" has 0 cents, in row 5.
+      Nothing was saved.
+      Issued 5 proofs in exports.
+
+      """
+    expect run_held("lookup issue\nissue\nn\nissue\ny\n")
+      == CommandResult { stdout: round_summary + answers }
+    expect run_command("ledger.csv", input: "issue\nquit\nroot\n")
+      == CommandResult { exit_code: 1, stdout: round_summary + round_summary, stderr: not_empty }
+    expect read_file("exports/index.csv") == round_index
+    expect run_command("--verify-all exports --root {round_root}")
+      == CommandResult { stdout: round_is_verified }
+
+    stdout = """
+      Verified: "Bo, Inc." is counted with 3,400 cents, in a total of 9,999,905 cents.
+      Root:     {round_root}
+
+      """
+    expect run_command("--verify exports/Bo%2C%20Inc..json --root {round_root}")
+      == CommandResult { stdout }
+  })
+}
+
+// Expects batch/ to hold the index and these accounts' proofs, and to pass against their root.
+fn expect_whole_batch(accounts: [Text], its_root: Str) {
+  rows = csv.rows(read_file("batch/index.csv") else panic("an index"), ',')
+  expect rows[0] == ["account", "file"] and rows[1..].map(row => row[0]) == accounts
+  names = rows[1..].map(row => row[1])
+  expect names_in("batch") == (names + ["index.csv"]).sorted()
+  expect Set.of(names.map(name => name.lower_ascii())).size == accounts.size
+  for at, account in accounts { expect holder_of("batch/{names[at]}") == account }
+
+  run = verify_batch(its_root)
+  expect run.exit_code == 0 and run.stdout.contains(" is covered by {accounts.size} proof")
+}
+
+test "any ledger's batch is whole, on either kind of disk" (
+  holders: Holders,
+  twins: Exports,
+  ignores_case: Bool,
+) with scenarios {
+  in_round(() => {
+    main_host().edit_disk(disk => { disk.ignores_case = ignores_case })
+    var accounts: List<Text> = ["index.csv"], ledger = "index.csv,0\n"
+    marked = holders.map(((name, balance)) => (".{printf.replace_control_chars(name)}.", balance))
+    for (account, balance) in marked + twins.map(twin => (twin.account, u32(5))) {
+      if accounts.has(account) { continue }
+      accounts.push(account)
+      ledger.add("\"{account.replace("\"", "\"\"")}\",{balance}\n")
+    }
+
+    write_file("ledger.csv", ledger)
+    run = run_command("ledger.csv --out batch", input: "issue\ny\n")
+    expect run.exit_code == 0
+    expect_whole_batch(accounts, run.stdout.lines()[2].trim_prefix("Root:").trim())
+  })
+}
+
+test "a batch's file is the account's export, and its folder is shown as it was given"
+    with scenarios {
+  in_round(() => {
+    write_file("ledger.csv", "Cy & Co/EU,5\n")
+    folder = each("q1", "./q1/", "first round/q1")
+    run = run_command("ledger.csv --out '{folder}'", input: "issue\nYes\n")
+    expect run.stdout.ends_with("\nIssued 1 proof in {folder}.\n")
+
+    _ = run_command("ledger.csv", input: "export Cy & Co/EU\ny\n")
+    name = "Cy%20%26%20Co%2FEU.json"
+    expect read_file("{folder.trim_chars("/").trim_prefix("./")}/{name}") is some(issued)
+      and read_file("exports/{name}") == issued
+  })
+}
+
+test "no batch is issued without a yes, and no folder is made" with scenarios {
+  in_round(() => {
+    expect run_held("issue\n{each("", "\n", "n\n", "yesterday\n")}")
+      == CommandResult { stdout: round_summary + "Nothing was saved.\n" }
+    expect not main_host().edit_disk(disk => disk.is_folder("exports"))
+  })
+}
+
+test "a folder with anything in it is left as it was" with scenarios {
+  in_round(() => {
+    name = each("cy.json", "index.csv", ".hidden", "old/cy.json")
+    write_file("exports/{name}", "old")
+    expect run_held("issue\ny\n")
+      == CommandResult { exit_code: 1, stdout: round_summary, stderr: not_empty }
+    expect names_in("exports") == [name] and read_file("exports/{name}") == "old"
+  })
+}
+
+test "in a pipe, the line after an issue that fails is still its answer" with scenarios {
+  in_round(() => {
+    answer = each("y", "ann", "quit")
+    expect run_command("", input: "issue\n{answer}\nhelp\n") == CommandResult {
+      exit_code: 1,
+      stdout: "{commands.help}\n",
+      stderr: "There's no ledger. To load one, run: sumtree LEDGER\n",
+    }
+
+    write_file("exports", "a file")
+    expect run_held("issue\n{answer}\nroot\n") == CommandResult {
+      exit_code: 1,
+      stdout: round_summary + round_summary,
+      stderr: "The batch wasn't issued: \"exports\": it isn't a folder\n",
+    }
+  })
+}
+
+test "on a terminal, issue asks once, and looks at the folder again after the yes" with scenarios {
+  in_round(() => {
+    app = start_command("ledger.csv", has_terminal: true)
+    press(app, "issue\r", "Save 5 proofs in exports?")
+    write_file("exports/theirs", "")
+    press(app, "y\r", "exports isn't empty")
+    expect names_in("exports") == ["theirs"]
+
+    remove_file("exports/theirs")
+    press(app, "issue\r", "another folder.\nsumtree> issue\nSave 5 proofs in exports?")
+    press(app, "\r", "Nothing was saved.")
+    press(app, "issue\ry\r", "Issued 5 proofs in exports.")
   })
 }

@@ -2,11 +2,12 @@
 import io
 import unicode
 import ./audit { Audit }
+import ./batch
 import ./commands { Command }
 import ./exports
 import ./formats
 import ./inclusion { Proof }
-import ./messages { Unmet, cents, quoted }
+import ./messages { Unmet, cents, proofs, quoted }
 import ./node { Node }
 import ./paste { Paste }
 import ./questions { Questions }
@@ -49,6 +50,7 @@ fn Session.perform(edit self, command: Command) {
     :lookup(account) => look_up(@loaded(), account)
     :show_proof(account) => Console.print(formats.write_proof(proof_for(@loaded(), account)))
     :export(account) => @export(account)
+    :issue => @issue()
     :verify(pasted) => @verify(pasted)
     :root => print_root(@loaded())
     :help => Console.print(commands.help)
@@ -56,9 +58,7 @@ fn Session.perform(edit self, command: Command) {
   }
 }
 
-fn Session.loaded(self) -> read Audit {
-  @audit else fail Unmet { message: "There's no ledger. To load one, run: sumtree LEDGER" }
-}
+fn Session.loaded(self) -> read Audit { @audit else fail no_ledger() }
 
 fn print_root(audit: Audit) {
   Console.print("Accounts: {audit.ledger.rows.size}")
@@ -98,6 +98,25 @@ fn Session.export(edit self, account: Str) {
 fn Session.proof_to_export(self, account: Str) -> Proof {
   if account.is_empty() { fail needs_account() }
   proof_for(@loaded(), account)
+}
+
+fn Session.issue(edit self) {
+  audit = @audit else {
+    @questions.skip_answer()
+    fail no_ledger()
+  }
+
+  is_saved = batch.issue(edit @questions, @export_folder, audit) catch e {
+    match e {
+      batch.NotEmpty(_) =>
+        fail issue_failed("{@export_folder} isn't empty. Use --out for another folder.")
+      io.Error(reason) => fail issue_failed("{reason}")
+      else => fail e
+    }
+  }
+
+  count = proofs(audit.ledger.rows.size)
+  Console.print(if is_saved { "Issued {count} in {@export_folder}." } else { "Nothing was saved." })
 }
 
 // Both questions are asked before either answer is judged, so that a script's later lines are never
@@ -151,6 +170,12 @@ fn Session.answer_to(edit self, label: Str) -> Text {
 }
 
 fn export_failed(reason: Str) -> Unmet { Unmet { message: "The export failed: {reason}" } }
+
+fn issue_failed(reason: Str) -> Unmet { Unmet { message: "The batch wasn't issued: {reason}" } }
+
+fn no_ledger() -> Unmet {
+  Unmet { message: "There's no ledger. To load one, run: sumtree LEDGER" }
+}
 
 fn needs_account() -> Unmet { Unmet { message: "That command needs an account after it." } }
 
