@@ -21,6 +21,10 @@ pub fn issue(edit questions: Questions, path: Path, audit: Audit) -> Bool {
   if not questions.confirm("Save {proofs(audit.ledger.rows.size)} in {path}?") { return false }
   folder = io.Folder.open_or_create(path)
 
+  // Two issues take turns, so the second finds the folder full. A disk with no locks still gets no
+  // index for a mixed batch, since the files are counted before that's saved.
+  _lock = some(folder.lock()) catch io.Error { reason: :unsupported, .. } { none }
+
   // A file may have appeared while the question was open.
   require_empty(path)
   save_batch(folder, audit)
@@ -45,5 +49,14 @@ fn save_batch(folder: io.Folder, audit: Audit) {
   // One sync is far quicker than one for each proof. It has to come before the index, which says
   // that they're all there.
   folder.sync_tree()
-  folder.save_new(index_name, index)
+  if folder.list_names().size != rows.size { fail NotEmpty {} }
+  save_index(folder, index)
+}
+
+// A save can fail after its file has got its name, if the folder can't be synced.
+fn save_index(folder: io.Folder, index: Str) {
+  folder.save_new(index_name, index) catch e {
+    if e.reason != :exists { folder.remove(index_name, durable: false) }
+    fail e
+  }
 }

@@ -2,12 +2,13 @@
 import csv
 import json
 import printf
+import sim
 import system
 import tasks
 import extra/tui
 import server/scenarios {
-  CommandResult, HostProcess, becomes_true, main_host, read_file, remove_file, run_command,
-  start_command, write_file,
+  CommandResult, HostProcess, becomes_true, check_concurrent, main_host, read_file, remove_file,
+  run_command, start_command, write_file,
 }
 import ./commands
 import ./formats
@@ -1094,5 +1095,80 @@ test "on a terminal, issue asks once, and looks at the folder again after the ye
     press(app, "issue\r", "another folder.\nsumtree> issue\nSave 5 proofs in exports?")
     press(app, "\r", "Nothing was saved.")
     press(app, "issue\ry\r", "Issued 5 proofs in exports.")
+  })
+}
+
+fn issue_batch() -> CommandResult { run_command("ledger.csv --out batch", input: "issue\ny\n") }
+
+test "whichever write fails, the issue fails and leaves no index" with scenarios {
+  in_round(() => {
+    change = each(0..=40)
+    main_host().edit_disk(disk => { disk.failing_changes = [change] })
+    run = issue_batch()
+    has_failed = main_host().edit_disk(disk => replace(edit disk.failing_changes, []).is_empty())
+    if change == 40 { expect not has_failed }  // So no write was left out.
+
+    if has_failed {
+      expect run.exit_code == 1 and run.stdout == round_summary
+      expect run.stderr.starts_with("The batch wasn't issued:")
+      expect read_file("batch/index.csv") is none
+    } else {
+      expect run.exit_code == 0
+      expect_whole_batch(round_accounts, round_root)
+    }
+  })
+}
+
+test "through a crash or a power cut, an index is only ever beside a whole batch" with scenarios {
+  in_round(() => {
+    run = simulate(() => issue_batch())
+    if run.stdout.contains("Issued") or read_file("batch/index.csv") is not none {
+      expect_whole_batch(round_accounts, round_root)
+    }
+  })
+}
+
+test "two batches that are issued at once never mix" with scenarios {
+  in_round(() => {
+    write_file("other.csv", "di,7\ned,8\n")
+    check_concurrent(
+      "ledger.csv",
+      "other.csv",
+      first_input: "issue\ny\n",
+      second_input: "issue\ny\n",
+    )
+  })
+}
+
+test "a file that turns up during an issue is never replaced, and the issue fails" with scenarios {
+  in_round(() => {
+    path = "batch/{each("cy.json", "index.csv", "di.json")}"
+    operation = each(1..=100)
+    (run, was_in_time) = sim.pause_at_file_operation(
+      operation,
+      1m,
+      () => issue_batch(),
+      _ => {
+        is_in_time = read_file("batch/cy.json") is none  // That's the last proof.
+        if is_in_time { write_file(path, "theirs") }
+        is_in_time
+      },
+    )
+
+    if operation == 100 { expect was_in_time is none }  // So no operation was left out.
+    if was_in_time == true {
+      expect run.exit_code == 1 and read_file(path) == "theirs"
+      expect path == "batch/index.csv" or read_file("batch/index.csv") is none
+    } else {
+      expect_whole_batch(round_accounts, round_root)
+    }
+  })
+}
+
+test "a batch can be issued on a disk that has no locks" with scenarios {
+  in_round(() => {
+    main_host().edit_disk(disk => { disk.has_flock = false })
+    expect issue_batch().exit_code == 0
+    expect_whole_batch(round_accounts, round_root)
   })
 }
