@@ -79,6 +79,32 @@ expect_exit 2 verify_file --help "$root"
 expect_exit 2 verify_file exports/bo.json --help
 expect_exit 2 verify_file - "$root" < exports/bo.json
 
+# A whole round. The batch is as private as an export, and its folder may be a link, or be empty.
+mkdir empty
+ln -s empty linked
+for folder in batch linked; do
+  printf 'issue\ny\n' | expect_exit 0 "$PROGRAM" ledger.csv --root "$root" --out "$folder"
+  expect_text out "Issued 2 proofs in $folder."
+  for file in ann.json bo.json index.csv; do expect_mode "$folder/$file" -rw-------; done
+  cmp "$folder/bo.json" exports/bo.json
+  echo unread | { "$PROGRAM" --verify-all "$folder" --root "$root" && cat; } > out
+  expect_text out 'Verified: the whole total of 1,234 cents is covered by 2 proofs.'
+  expect_text out unread
+done
+expect_mode batch drwx------
+
+# A pipe isn't waited for. A link counts as the file that it leads to, if that's in the folder.
+mkfifo batch/pipe.json
+expect_exit 0 timeout 20 "$PROGRAM" --verify-all batch --root "$root"
+ln -s bo.json batch/link.json
+expect_exit 1 "$PROGRAM" --verify-all batch --root "$root"
+expect_text err '"link.json": it repeats the account "bo", from "bo.json".'
+for target in missing ../sent.json /dev/stdin; do
+  ln -sf "$target" batch/link.json
+  expect_exit 2 "$PROGRAM" --verify-all batch --root "$root" < sent.json
+  expect_text err batch/link.json
+done
+
 printf 'ann,1200\nbo,-34\n' > negative.csv
 expect_exit 1 "$PROGRAM" negative.csv
 expect_text err 'row 2: "bo" has a negative balance'
