@@ -140,6 +140,19 @@ fn main() -> u8 {
     if options.verify is not none { (result == 0) == proof_file.verify returned true }
   }
 
+  claim every cli.read<Options>(_, _, _, _, _) returned options {
+    if options.verify_all is not none { (result == 0) == proof_folder.verify returned true }
+  }
+
+  claim before proof_folder.verify(path, root) {
+    any cli.read<Options>(_, _, _, _, _) returned options {
+      options.verify_all is some(folder)
+        and path == folder.path()
+        and options.root is some(typed)
+        and formats.read_root(unicode.trim(typed)) == root
+    }
+  }
+
   claim before proof_file.verify(path, root) {
     any cli.read<Options>(_, _, _, _, _) returned options {
       options.verify is some(file)

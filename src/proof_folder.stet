@@ -1,7 +1,7 @@
 // Verifies a batch: a folder of proofs, which between them have to cover a root's whole total.
 import io
 import system
-import ./coverage { Coverage }
+import ./coverage { Coverage, are_of_different_accounts }
 import ./formats
 import ./messages { cents, proofs, quoted }
 import ./node { Node }
@@ -11,6 +11,19 @@ import ./verdicts { Rejection, not_verified }
 // Prints the verdict, and returns true if the batch passes. Nothing is printed until every file has
 // been read, so that one that can't be read never looks like a forgery.
 pub fn verify(folder: Path, root: Node) -> Bool uses files.read, Console, Stderr {
+  claim (succeeds and result) == print_verified called
+  claim if not (succeeds and result) { io.printed() == [] }
+  claim before print_verified(covered, count) {
+    covered.root == root
+      and last proof_names(folder) returned names
+      and count == names.size
+      and proof_in never failed
+  }
+
+  claim before Coverage.add(_, _, shown) {
+    last io.read returned contents and shown == proof_in(contents, root)
+  }
+
   names = proof_names(folder)
   if names.is_empty() {
     not_verified("there are no proofs.").print()
@@ -18,7 +31,10 @@ pub fn verify(folder: Path, root: Node) -> Bool uses files.read, Console, Stderr
   }
 
   var covered = Coverage.new(root), rejections = List<Rejection>()
-  for name in names {
+  for at, name in names {
+    invariant covered.root == root
+    invariant if rejections.is_empty() { covered.counted.size == at and proof_in never failed }
+
     covered.add(name, proof_in(io.read("{folder}/{name}"), root)) catch Rejection(rejection) {
       rejections.push(not_verified("{quoted(name)}: {rejection.reason}"))
     }
@@ -33,11 +49,19 @@ pub fn verify(folder: Path, root: Node) -> Bool uses files.read, Console, Stderr
   for rejection in rejections { rejection.print() }
   if not rejections.is_empty() { return false }
 
-  Console.print(
-    "Verified: the whole total of {cents(root.sum)} is covered by {proofs(names.size)}."
-  )
-  Console.print("Root:     {formats.write_root(root)}")
+  print_verified(covered, names.size)
   true
+}
+
+fn print_verified(covered: Coverage, count: Size) {
+  proved require count > 0 and count == covered.counted.size
+  proved require every shown in covered.counted { shown.verify(covered.root) == :verified }
+  proved require are_of_different_accounts(covered.counted)
+  proved require covered.counted.sum(shown => shown.balance) == covered.root.sum
+
+  total = cents(covered.root.sum)
+  Console.print("Verified: the whole total of {total} is covered by {proofs(count)}.")
+  Console.print("Root:     {formats.write_root(covered.root)}")
 }
 
 // The names of the files to judge, in byte order. That isn't the order of their text if one isn't
