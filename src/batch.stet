@@ -13,6 +13,12 @@ pub data NotEmpty {}
 
 // Returns false if the user didn't agree.
 pub fn issue(edit questions: Questions, path: Path, audit: Audit) -> Bool {
+  claim before io.Folder.open_or_create(_) { last Questions.confirm returned true }
+  claim before save_batch(_, _) { last Questions.confirm returned true }
+  claim Questions.confirm.calls.size <= 1
+  claim (succeeds and result) == save_batch returned _
+  claim never uses files except [files.read, io.Folder.open_or_create, io.Folder.lock, save_batch]
+
   require_empty(path) catch e {
     questions.skip_answer()
     fail e
@@ -37,10 +43,29 @@ fn require_empty(path: Path) {
 }
 
 fn save_batch(folder: io.Folder, audit: Audit) {
+  // No file is replaced, and none is removed but an index that this call tried to save.
+  claim never uses files except [
+    files.read,
+    io.Folder.save_new,
+    io.Folder.sync_tree,
+    io.Folder.remove,
+  ]
+  claim before io.Folder.remove(_, name, _) { name == index_name and io.Folder.save_new failed _ }
+
+  // The index comes after every account's proof has been saved and synced.
+  claim before exports.file_text(issued) { issued.verify(audit.root) == :verified }
+  claim before save_index(_, _) {
+    io.Folder.save_new never failed
+      and (after io.Folder.save_new returned _ { io.Folder.sync_tree returned _ })
+      and every row in audit.ledger.rows { has_saved_proof(row.account) }
+  }
+
   rows = audit.ledger.rows
   names = exports.names_apart(rows.map(row => row.account))
   var index = "account,file\n"
   for at, row in rows {
+    invariant every done in 0..at { has_saved_proof(rows[done].account) }
+
     issued = audit.proof_for(row.account) else panic("every account has a proof")
     folder.save_new(names[at], exports.file_text(issued), durable: false)
     csv.add_exact_row(edit index, [row.account, names[at]], ',', :lf)
@@ -51,6 +76,13 @@ fn save_batch(folder: io.Folder, audit: Audit) {
   folder.sync_tree()
   if folder.list_names().size != rows.size { fail NotEmpty {} }
   save_index(folder, index)
+}
+
+spec fn has_saved_proof(account: Str) -> Bool {
+  any exports.file_text(issued) returned text {
+    issued.account == account
+      and any io.Folder.save_new(_, _, saved, _, _) returned _ { saved == text.bytes }
+  }
 }
 
 // A save can fail after its file has got its name, if the folder can't be synced.

@@ -20,6 +20,9 @@ import ./session
 // Each of these has its own claims on when it writes.
 claim never uses files except [files.read, exports.save_proof, batch.issue, secret_file.load]
 
+// Only a session writes proofs out, and it has a claim on which root they're for.
+claim never uses formats.write_proof except [session.run]
+
 // Builds a Merkle sum tree from a ledger, and issues and verifies inclusion proofs at a prompt.
 // Without a ledger, it only verifies. To check a file that you were sent, use --verify and --root.
 data Options {
@@ -160,6 +163,19 @@ fn main() -> u8 {
         and options.root is some(typed)
         and formats.read_root(unicode.trim(typed)) == root
     }
+  }
+
+  // With --root, a session is only opened for a tree that has that root, and no secret is made.
+  claim before session.run(audit, _) {
+    every cli.read<Options>(_, _, _, _, _) returned options {
+      if options.root is some(typed) {
+        audit is some(loaded) and formats.read_root(unicode.trim(typed)) == loaded.root
+      }
+    }
+  }
+
+  claim before secret_file.load(_) {
+    every cli.read<Options>(_, _, _, _, _) returned options { options.root is none }
   }
 
   system.private_file_modes()

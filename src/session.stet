@@ -18,11 +18,18 @@ type Session { audit: Audit?, export_folder: Path, questions: Questions }
 
 // Returns true if every command was done, and every proof was verified.
 pub fn run(take audit: Audit?, export_folder: Path) -> Bool {
+  // Every proof that's shown or saved is for the tree that the session was given.
+  claim before formats.write_proof(issued) {
+    old audit is some(given) and issued.verify(given.root) == :verified
+  }
+
   var session = Session { audit, export_folder, questions: Questions.new() }, is_all_done = true
   if session.audit is some(loaded) { print_root(loaded) }
   if Terminal.is_terminal(:input) { Console.print("Type help for the commands.") }
 
   loop {
+    invariant identical(session.audit, old audit)
+
     command = match session.questions.ask("sumtree> ") {
       :line(line) => commands.parse(line)
       :interrupted => continue
