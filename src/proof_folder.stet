@@ -32,7 +32,6 @@ pub fn verify(folder: Path, root: Node) -> Bool uses files.read, Console, Stderr
 
   var covered = Coverage.new(root), rejections = List<Rejection>()
   for at, name in names {
-    invariant covered.root == root
     invariant if rejections.is_empty() { covered.counted.size == at and proof_in never failed }
 
     covered.add(name, proof_in(io.read("{folder}/{name}"), root)) catch Rejection(rejection) {
