@@ -51,6 +51,11 @@ fn Options.export_folder(self) -> Path {
   if @out is some(folder) { folder.path() } else { "exports" }
 }
 
+// The folder as it was given. Its path would print a/./b as a/b.
+fn Options.export_folder_name(self) -> Text {
+  if @out is some(folder) { folder.text() } else { @export_folder().display() }
+}
+
 spec fn Options.is_for_files(self) -> Bool { @verify is not none or @verify_all is not none }
 
 // The ledger and the secret give another root than the published one.
@@ -90,7 +95,7 @@ fn run(options: Options) -> u8 {
   } else if options.verify_all is some(folder) {
     proof_folder.verify(folder.path(), root_to_verify(options, "--verify-all"))
   } else {
-    session.run(load_audit(options), options.export_folder())
+    session.run(load_audit(options), options.export_folder(), options.export_folder_name())
   }
 
   if is_done { 0 } else { 1 }
@@ -134,7 +139,7 @@ fn report_other_root(other: OtherRoot) -> u8 {
 fn main() -> u8 {
   // With --verify or --verify-all, there's no prompt, ledger or secret, and only what's verified
   // exits with 0.
-  claim before session.run(_, _) {
+  claim before session.run(_, _, _) {
     every cli.read<Options>(_, _, _, _, _) returned options { not options.is_for_files() }
   }
 
@@ -166,7 +171,7 @@ fn main() -> u8 {
   }
 
   // With --root, a session is only opened for a tree that has that root, and no secret is made.
-  claim before session.run(audit, _) {
+  claim before session.run(audit, _, _) {
     every cli.read<Options>(_, _, _, _, _) returned options {
       if options.root is some(typed) {
         audit is some(loaded) and formats.read_root(unicode.trim(typed)) == loaded.root

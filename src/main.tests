@@ -1036,13 +1036,13 @@ test "a batch's file is the account's export, and its folder is shown as it was 
     with scenarios {
   in_round(() => {
     write_file("ledger.csv", "Cy & Co/EU,5\n")
-    folder = each("q1", "./q1/", "first round/q1")
+    folder = each("q1", "./q1/", "2027/./q1", "first round/q1")
     run = run_command("ledger.csv --out '{folder}'", input: "issue\nYes\n")
     expect run.stdout.ends_with("\nIssued 1 proof in {folder}.\n")
 
     _ = run_command("ledger.csv", input: "export Cy & Co/EU\ny\n")
     name = "Cy%20%26%20Co%2FEU.json"
-    expect read_file("{folder.trim_chars("/").trim_prefix("./")}/{name}") is some(issued)
+    expect read_file("{folder.trim_chars("/").replace("./", "")}/{name}") is some(issued)
       and read_file("exports/{name}") == issued
   })
 }

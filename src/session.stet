@@ -14,16 +14,17 @@ import ./questions { Questions }
 import ./verdicts { Rejection, not_verified, print_verified, verified_proof }
 
 // Without an audit, a session can only verify proofs, as an account holder does.
-type Session { audit: Audit?, export_folder: Path, questions: Questions }
+type Session { audit: Audit?, export_folder: Path, folder_name: Text, questions: Questions }
 
 // Returns true if every command was done, and every proof was verified.
-pub fn run(take audit: Audit?, export_folder: Path) -> Bool {
+pub fn run(take audit: Audit?, export_folder: Path, folder_name: Str) -> Bool {
   // Every proof that's shown or saved is for the tree that the session was given.
   claim before formats.write_proof(issued) {
     old audit is some(given) and issued.verify(given.root) == :verified
   }
 
-  var session = Session { audit, export_folder, questions: Questions.new() }, is_all_done = true
+  var session = Session { audit, export_folder, folder_name, questions: Questions.new() }
+  var is_all_done = true
   if session.audit is some(loaded) { print_root(loaded) }
   if Terminal.is_terminal(:input) { Console.print("Type help for the commands.") }
 
@@ -116,14 +117,14 @@ fn Session.issue(edit self) {
   is_saved = batch.issue(edit @questions, @export_folder, audit) catch e {
     match e {
       batch.NotEmpty(_) =>
-        fail issue_failed("{@export_folder} isn't empty. Use --out for another folder.")
+        fail issue_failed("{@folder_name} isn't empty. Use --out for another folder.")
       io.Error(reason) => fail issue_failed("{reason}")
       else => fail e
     }
   }
 
   count = proofs(audit.ledger.rows.size)
-  Console.print(if is_saved { "Issued {count} in {@export_folder}." } else { "Nothing was saved." })
+  Console.print(if is_saved { "Issued {count} in {@folder_name}." } else { "Nothing was saved." })
 }
 
 // Both questions are asked before either answer is judged, so that a script's later lines are never
