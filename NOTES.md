@@ -34,8 +34,8 @@ None.
   into smaller shares.
 - The order of the rows doesn't change the root.
 - One secret can serve many ledgers. A damaged one is reported, and never replaced.
-- With a ledger and `--root`, the root is read first, then the ledger, and then the secret. The first
-  that's at fault decides the exit code. No secret is made.
+- With a ledger and `--root`, the root is read first, then the ledger, and then the secret. The
+  first that's at fault decides the exit code. No secret is made.
 - If the tree has another root, both totals are given if they differ. Otherwise the rows or the
   secret are blamed.
 - The secret, the exports and a batch's index can be read only by the user who made them, even if an
@@ -47,6 +47,7 @@ None.
   its answer, even if the command fails.
 - `issue` needs a folder that's missing or empty, and a hidden file counts. It looks before it asks,
   and again after a yes. If anything else turns up there as it writes, it fails and saves no index.
+- Two issues into one folder take turns, if its disk has locks, so the second finds it full.
 - In a batch, all the names that would differ only in case get a `+` and their account's hash, as a
   very long one does.
 - The index is saved last, and its lines end in LF. An `issue` that fails or is stopped leaves the
@@ -64,8 +65,8 @@ None.
 - In that file, a line may also be broken inside a character. Lines of only spaces are dropped, even
   in quotes, unless the proof verifies with all of them kept, as a wrapped account's would be.
 - `--verify-all` has the same rules for its options and for each file, and can't go with `--verify`.
-- It judges the files whose names end in `.json`, in lower case, even hidden ones. A folder or a pipe
-  with such a name is ignored. A link that's broken or leads out of the folder can't be read.
+- It judges the files whose names end in `.json`, in lower case, even hidden ones. A folder or a
+  pipe with such a name is ignored. A link that's broken or leads out of the folder can't be read.
 - If anything can't be read, it exits with 2, and says nothing of the other files.
 - Of the files that verify for one account, the first in byte order of names is counted, and the
   others are at fault. Names are shown in quotes, as a sender's account is.
