@@ -133,12 +133,28 @@ fn read_rows(contents: [u8]) -> (List<Row>, List<BadRow>) {
   (rows, unreadable)
 }
 
-// A blank line has no cells.
+// A blank line has no cells, and nor has a comment.
 fn cells_of(number: Int, line: [u8]) -> List<Text> {
   claim if succeeds { cells_in(line) == result }
   claim if fails BadRow(bad) { cells_in(line) is none and bad.number == number }
 
   text = line.trim().utf8() else fail BadRow { number, reason: "it isn't UTF-8" }
+  if not starts_with_mark(text) { return split_cells(number, text) }
+
+  // `#7,500` may be a debt, and `# January 7, 2027` a note. A wrong guess would change the total.
+  row = row_of(number, split_cells(number, text)) catch _ { return [] }
+  fail BadRow {
+    number,
+    reason: "it could be a comment or the account \"{row.account}\". "
+      + "Put an account in quotes, or end a comment with a period",
+  }
+}
+
+fn starts_with_mark(text: Str) -> Bool {
+  unicode.trim(text.trim_prefix("\u{feff}")).starts_with("#")
+}
+
+fn split_cells(number: Int, text: Str) -> List<Text> {
   records = csv.rows(text, ',') catch e { fail BadRow { number, reason: "{e.kind.message()}" } }
   cells = records.first() else return []
   cells.map(cell => "{unicode.trim(cell)}")

@@ -19,7 +19,8 @@ test "the header is optional, and only the first row can be one" {
 }
 
 test "a ledger needs an account" {
-  expect reasons_for(each("", "\n \n", "account,balance\n")) == ["it has no accounts"]
+  expect reasons_for(each("", "\n \n", "account,balance\n", "#", "# a\n\naccount,balance\n# b\n"))
+    == ["it has no accounts"]
 }
 
 test "a balance is a whole number of cents" {
@@ -63,6 +64,51 @@ test "no kind of space around a cell hides a repeat, or spoils a balance" {
   expect read("ann,{before}5{after}").total == 5
 }
 
+table Note      | text: Str {
+  bare          | "#"
+  rule          | "##########"
+  comma         | "# Exported 2027-01-07, before opening"
+  open_quote    | "# Zoë's note, \"unfinished"
+  like_header   | "#account,balance"
+  three_cells   | "# Total,9,999"
+  ends_in_point | "# Exported January 7, 2027."
+  control       | "#\u{1b}\ta\rb"
+}
+
+test "a comment is skipped wherever it is, and counts as a line" {
+  note = each(Padding.all).text + each(Note.all).text
+  end = each("\n", "\r\n")
+  lines = [note, "", "account,balance", note, "ann,5", note, "bo,6", note]
+  contents = each("", "\u{feff}") + lines.join(end) + each("", end)
+  expect read(contents).rows
+    == [Row { number: 5, account: "ann", cents: 5 }, Row { number: 7, account: "bo", cents: 6 }]
+}
+
+test "a comment doesn't let a header come after a row" {
+  expect reasons_for("ann,5\n# Page 2\naccount,balance\n").map(reason => "{reason.cut(':').0}")
+    == ["row 3"]
+}
+
+test "a comment has to be UTF-8" {
+  expect reasons_for(concat(["ann,5\n# Zo", [0xeb], "\n"])) == ["row 2: it isn't UTF-8"]
+}
+
+test "a # later in a line starts no comment" {
+  expect read("unit#4,250\n\"#7\",500").rows.map(row => row.account) == ["unit#4", "#7"]
+  expect reasons_for("ann,120000 # checked")
+    == [`row 1: the balance of "ann" isn't a whole number of cents from 0 to 9223372036854775807`]
+}
+
+test "a line that could be a comment or an account is neither dropped nor counted" {
+  account = each("#7", "#", "# 7", "# Exported January 7")
+  line = "{each(Padding.all).text}{account},{each("500", " 2027", "0", "-5", "\"5\"")}"
+  expect reasons_for("{line}\naccount,balance\nann,5\n") == [
+    "row 1: it could be a comment or the account \"{account}\". "
+      + "Put an account in quotes, or end a comment with a period",
+  ]
+  expect read("{line}.\naccount,balance\nann,5\n").total == 5
+}
+
 // The rest writes files from generated lines, and knows from those what reading should give.
 
 // There are few, so that they often repeat.
@@ -85,15 +131,17 @@ table Flaw    | bytes: List<u8> {
   lone_return | concat(["cy,5\rdi,6"])
   control     | concat(["c\u{1b}y,5"])
   not_utf8    | concat([[0xff], ",5"])
+  note_or_row | concat(["#7,5"])
 }
 
 data Layout { padding: Padding, is_quoted: Bool, ends_in_crlf: Bool }
 
-type Written = entry(Holder, Int, Layout) | blank(Layout) | flawed(Flaw)
+type Written = entry(Holder, Int, Layout) | blank(Layout) | comment(Note, Layout) | flawed(Flaw)
 
 fn Layout.cell(self, text: Str) -> Text {
   padded = "{@padding.text}{text}{@padding.text}"
-  if @is_quoted or text.has(',') { "\"{padded.replace("\"", "\"\"")}\"" } else { padded }
+  needs_quotes = text.has(',') or text.starts_with("#")
+  if @is_quoted or needs_quotes { "\"{padded.replace("\"", "\"\"")}\"" } else { padded }
 }
 
 fn Layout.line(self, text: Str) -> List<u8> {
@@ -144,6 +192,7 @@ test "a file's offending lines are all named, and no others" (
     name = "row {at + 1 + Int(header_layout is not none)}"
     match line {
       :blank(layout) => lines.push(layout.line(if layout.is_quoted { " \t" } else { "" }))
+      :comment(note, layout) => lines.push(layout.line(layout.padding.text + note.text))
       :flawed(flaw) => {
         lines.push(flaw.bytes)
         offending.push(name)
