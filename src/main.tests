@@ -1172,3 +1172,116 @@ test "a batch can be issued on a disk that has no locks" with scenarios {
     expect_whole_batch(round_accounts, round_root)
   })
 }
+
+// The rest is about comments in a ledger.
+const noted_root = "17fba08351a6acd852b8bf4f07a4b7507b71dc35eb9f308bd9160c8487b453b2:9999900"
+const noted_summary = "Accounts: 3\nTotal:    9,999,900 cents\nRoot:     {noted_root}\n"
+
+test "a lookup's row counts the comments above it" with scenarios {
+  in_round(() => {
+    ledger = """
+      # Exported 2027-01-07, before opening
+      #
+
+      account,balance
+      ann,120000
+      # Checked against the bank statement
+      bo,3400
+      cy,9876500
+      # End of export
+      """
+    write_file("ledger.csv", ledger)
+    answers = "\"ann\" has 120,000 cents, in row 5.\n\"bo\" has 3,400 cents, in row 7.\n"
+    expect run_command("ledger.csv", input: "ann\nbo\n")
+      == CommandResult { stdout: noted_summary + answers }
+  })
+}
+
+test "a spreadsheet's file may have comments, and a # inside an account" with scenarios {
+  in_round(() => {
+    write_file(
+      "ledger.csv",
+      "\u{feff}# Retail, savings, and \"other\r\nunit#4,250\r\n"
+        + "   # Zoë's note, \"unfinished\r\n\"Bo, Inc.\",3400\r\n",
+    )
+    stdout = """
+      Accounts: 2
+      Total:    3,650 cents
+      Root:     cfcb5dbbc6bfc847a1e3a0ce7aac037ff02d4b8aa51c063aa113d3c391dd386c:3650
+      "unit#4" has 250 cents, in row 2.
+      "Bo, Inc." has 3,400 cents, in row 4.
+
+      """
+    expect run_command("ledger.csv", input: "unit#4\nBo, Inc.\n") == CommandResult { stdout }
+  })
+}
+
+test "a refusal's rows count the comments above them" with scenarios {
+  in_round(() => {
+    (rest, reason) = each(
+      (
+        "account,balance\nann,120000\n# Overdrawn\nbo,-3400\n",
+        `row 5: "bo" has a negative balance, -3400`,
+      ),
+      ("\naccount,balance\n# Nothing to report\n", "it has no accounts"),
+      (
+        "account,balance\nann,120000 # checked\nbo,3400\n",
+        `row 3: the balance of "ann" isn't a whole number of cents from 0 to 9223372036854775807`,
+      ),
+    )
+    write_file("ledger.csv", "# Exported at close of day\n{rest}")
+    expect run_command("ledger.csv") == CommandResult {
+      exit_code: 1,
+      stderr: "sumtree: the ledger is refused, and no tree was built\n  {reason}\n",
+    }
+  })
+}
+
+test "a ledger with comments issues a whole batch for the root that it had without" with scenarios {
+  in_round(() => {
+    write_file(
+      "ledger.csv",
+      "account,balance\n##########\nann,120000\nbo,3400\n"
+        + "# Root published, see the notice\ncy,9876500\n",
+    )
+    expect run_command("ledger.csv --root {noted_root}", input: "issue\ny\n")
+      == CommandResult { stdout: noted_summary + "Issued 3 proofs in exports.\n" }
+    expect read_file("exports/index.csv") == "account,file\nann,ann.json\nbo,bo.json\ncy,cy.json\n"
+    expect run_command("--verify-all exports --root {noted_root}") == CommandResult {
+      stdout: "Verified: the whole total of 9,999,900 cents is covered by 3 proofs.\n"
+        + "Root:     {noted_root}\n",
+    }
+  })
+}
+
+test "no notes change the root or a proof, wherever they're added" (notes: List<(u8, Text)>)
+    with scenarios {
+  in_round(() => {
+    sent = run_held("proof cy")
+    var lines = round_ledger.lines().map(line => "{line}")
+    for (pick, note) in notes {
+      // The period keeps a note from reading as an account too.
+      lines.insert(Int(pick) % (lines.size + 1), "#{note.replace("\n", ".\n#")}.")
+    }
+
+    write_file("ledger.csv", lines.join("\n"))
+    expect sent.exit_code == 0 and run_held("proof cy") == sent
+  })
+}
+
+test "an account that starts with # keeps its root in quotes, and is no comment at the prompt"
+    with scenarios {
+  in_round(() => {
+    // This root is from before there were comments, when the row needed no quotes.
+    old_root = "1058d38043a534df3f4b2780c70ffb6e2b6d10b24c7c9555e4873a0f524202ad:501"
+    write_file("ledger.csv", "ann,1\n#7,500\n")
+    refused = run_command("ledger.csv")
+    expect refused.exit_code == 1 and refused.stdout == ""
+    expect refused.stderr.contains(`row 2: it could be a comment or the account "#7".`)
+
+    write_file("ledger.csv", "ann,1\n\"#7\",500\n")
+    run = run_command("ledger.csv --root {old_root}", input: "#7\nissue\ny\n")
+    expect run.exit_code == 0 and run.stdout.lines()[3] == `"#7" has 500 cents, in row 2.`
+    expect read_file("exports/index.csv") == "account,file\nann,ann.json\n#7,%237.json\n"
+  })
+}

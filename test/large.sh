@@ -15,6 +15,11 @@ grep -qF 'Verified: "account-765432" is counted with 765,432 cents' out
 { fold -b -w 1 exports/account-765432.json; yes ' ' | head -n 3000000; } > long.json
 timeout 20 "$PROGRAM" --verify long.json --root "$root" | cmp - out
 
+# A comment above every row moves the rows down, and leaves the root as it was.
+awk '{ print "# Checked, see page " NR; print }' ledger.csv > noted.csv
+echo account-765432 | "$PROGRAM" noted.csv --root "$root" > out
+grep -qF '"account-765432" has 765,432 cents, in row 1530864.' out
+
 cat ledger.csv ledger.csv > twice.csv
 code=0
 "$PROGRAM" twice.csv < /dev/null 2> err || code=$?
