@@ -3,8 +3,8 @@ import csv
 import unicode
 import ./ledger { Ledger, Problem, Row, max_cents, offends, owed_by }
 import ./ledger_lines {
-  are_rows_of, balance_in, cells_in, entry_in, has_cells, header_is_no_entry, is_skipped,
-  is_unreadable, is_unsound, owed_in, passes_limit, says,
+  are_rows_of, balance_in, cells_in, csv_entry_in, entry_in, has_cells, header_is_no_entry,
+  is_marked, is_skipped, is_unreadable, is_unsound, marked_is_no_entry, owed_in, passes_limit, says,
 }
 
 pub data BadRow { number: Int, reason: Text }
@@ -22,6 +22,19 @@ pub fn read(contents: [u8]) -> Ledger {
       and every at in 0..lines.size { not is_unsound(lines, at) })
   claim if succeeds {
     are_rows_of(lines, result.rows) and result.total == lines.sum(line => balance_in(line))
+  }
+
+  // No debt is lost by being taken for a comment, and no comment is counted as a debt.
+  claim if succeeds {
+    every at in 0..lines.size {
+      if csv_entry_in(lines[at]) is some((account, cents)) {
+        any row in result.rows { row == Row { number: at + 1, account, cents } }
+      }
+    }
+  }
+
+  claim if succeeds {
+    every row in result.rows { not is_marked(lines[row.number - 1]) }
   }
 
   claim if fails Refused.no_accounts {
@@ -64,6 +77,9 @@ pub fn read(contents: [u8]) -> Ledger {
   }
 
   if not unreadable.is_empty() { fail Refused.bad_rows(unreadable) }
+  prove every row in ledger.rows { not is_marked(lines[row.number - 1]) } by {
+    marked_is_no_entry(lines[row.number - 1])
+  }
 
   ledger
 }

@@ -6,8 +6,28 @@ import csv
 import unicode
 import ./ledger { Row, max_cents }
 
-// Returns none if the line isn't CSV in UTF-8. A blank line has no cells.
+// Returns none if the line can't be read. A blank line has no cells, and nor has a comment.
 pub spec fn cells_in(line: [u8]) -> List<Text>? {
+  opaque
+
+  claim if result is some(cells) {
+    every cell in cells { cell.size <= 1 << 48 }
+  }
+
+  if not is_marked(line) { return csv_cells_in(line) }
+  if csv_entry_in(line) is not none { return none }
+  []
+}
+
+// Whether the line is UTF-8 that starts as a comment does.
+pub spec fn is_marked(line: [u8]) -> Bool {
+  opaque
+
+  line.trim().utf8() is some(text) and unicode.trim(text.trim_prefix("\u{feff}")).starts_with("#")
+}
+
+// What the line says as plain CSV, which has no comments. Returns none if it isn't CSV in UTF-8.
+pub spec fn csv_cells_in(line: [u8]) -> List<Text>? {
   opaque
 
   if line.size > 1 << 48 { return none }
@@ -18,7 +38,7 @@ pub spec fn cells_in(line: [u8]) -> List<Text>? {
 
 pub spec fn has_cells(line: [u8]) -> Bool { cells_in(line) is some(cells) and cells.size > 0 }
 
-// Only blank lines and a header are left out.
+// Only blank lines, comments and a header are left out.
 pub spec fn is_skipped(lines: [List<u8>], at: Int) -> Bool {
   0 <= at < lines.size
     and cells_in(lines[at]) is some(cells)
@@ -31,8 +51,16 @@ pub spec fn is_header(cells: [Text]) -> Bool {
 }
 
 // The account and the balance, if the line has just those.
-pub spec fn entry_in(line: [u8]) -> (Text, Int)? {
-  [account, balance] = try cells_in(line) else return none
+pub spec fn entry_in(line: [u8]) -> (Text, Int)? { entry_of(try cells_in(line)) }
+
+pub spec fn csv_entry_in(line: [u8]) -> (Text, Int)? {
+  opaque
+
+  entry_of(try csv_cells_in(line))
+}
+
+pub spec fn entry_of(cells: [Text]) -> (Text, Int)? {
+  [account, balance] = cells else return none
   if account.is_empty() or account.chars.remaining().any(char => char.is_unsafe_to_print()) {
     return none
   }
@@ -86,4 +114,8 @@ pub spec fn passes_limit(lines: [List<u8>], at: Int) -> Bool {
 
 pub proof fn header_is_no_entry(line: [u8]) {
   claim if cells_in(line) is some(cells) and is_header(cells) { entry_in(line) is none }
+}
+
+pub proof fn marked_is_no_entry(line: [u8]) {
+  claim if is_marked(line) { entry_in(line) is none }
 }
