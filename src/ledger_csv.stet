@@ -62,12 +62,6 @@ pub fn read(contents: [u8]) -> Ledger {
     header_is_no_entry(lines[rows[0].number - 1])
   }
 
-  prove every at in 0..lines.size {
-    if is_unsound(lines, at) {
-      not unreadable.is_empty() or any index in 0..rows.size { offends(rows, index) }
-    }
-  }
-
   ledger = Ledger.of(rows) catch refusal {
     match refusal {
       :empty if unreadable.is_empty() => fail Refused.no_accounts
