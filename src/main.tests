@@ -1285,3 +1285,18 @@ test "an account that starts with # keeps its root in quotes, and is no comment 
     expect read_file("exports/index.csv") == "account,file\nann,ann.json\n#7,%237.json\n"
   })
 }
+
+fn expect_refusal(ledger: Str, reason: Str) {
+  write_file("ledger.csv", ledger)
+  expect run_command("ledger.csv") == CommandResult {
+    exit_code: 1,
+    stderr: "sumtree: the ledger is refused, and no tree was built\n  {reason}\n",
+  }
+}
+
+test "a comment doesn't hide the rows after a lone CR" with scenarios {
+  in_round(() => {
+    comment = each("# Branch 2\r", "")
+    expect_refusal("ann,100\n{comment}bo,200\rcy,300\r", "row 2: a CR isn't followed by an LF")
+  })
+}
