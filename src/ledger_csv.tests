@@ -72,7 +72,7 @@ table Note      | text: Str {
   like_header   | "#account,balance"
   three_cells   | "# Total,9,999"
   ends_in_point | "# Exported January 7, 2027."
-  control       | "#\u{1b}\ta\rb"
+  control       | "#\u{1b}\ta"
 }
 
 test "a comment is skipped wherever it is, and counts as a line" {
@@ -212,4 +212,37 @@ test "a file's offending lines are all named, and no others" (
   } else {
     expect reasons.map(reason => "{reason.cut(':').0}") == offending
   }
+}
+
+table LineEnd | text: Str {
+  lf          | "\n"
+  cr_lf       | "\r\n"
+  cr          | "\r"
+  cr_cr_lf    | "\r\r\n"
+}
+
+type Seen = row(u32) | note(Note) | gap
+
+test "however its lines end, a ledger counts every row or names the line that has it" (
+  lines: List<(Seen, LineEnd)>,
+) {
+  var contents = "first,0\n", total = 0, number = 2, filled = Map<Int, Int>()
+  for at, (seen, end) in lines {
+    match seen {
+      :row(cents) => {
+        contents.add("holder {at},{cents}")
+        total += cents
+      }
+      :note(note) => contents.add(note.text)
+      :gap => contents.add(" ")
+    }
+
+    if seen is not :gap { filled.increment(number) }
+    contents.add(end.text)
+    if end != :cr { number += 1 }
+  }
+
+  crowded = filled.filter_map((row, count) => if count > 1 { some("row {row}") } else { none })
+  expect reasons_for(contents).map(reason => "{reason.cut(':').0}") == crowded
+  if crowded.is_empty() { expect read(contents).total == total }
 }

@@ -15,8 +15,15 @@ pub spec fn cells_in(line: [u8]) -> List<Text>? {
   }
 
   if not is_marked(line) { return csv_cells_in(line) }
-  if csv_entry_in(line) is not none { return none }
+  if csv_entry_in(line) is not none or could_hide_row(line) { return none }
   []
+}
+
+// Whether a marked line has text after a lone CR, which some programs show as another line.
+pub spec fn could_hide_row(line: [u8]) -> Bool {
+  opaque
+
+  line.trim().utf8() is some(text) and unicode.trim(text.trim_prefix("\u{feff}")).has('\r')
 }
 
 // Whether the line is UTF-8 that starts as a comment does.
