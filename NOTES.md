@@ -35,7 +35,7 @@
 ## Other rules
 - A ledger's line is a comment if it starts with `#`, after any byte-order mark and spaces of any
   kind. It's skipped as a blank line is, even before the header, and has to be UTF-8.
-- A comment runs to the next LF, even past a lone CR. A `#` in quotes starts none.
+- A comment with text after a lone CR is refused by its row. A `#` in quotes starts no comment.
 - A line such as `#7,12.50`, which could never be counted, is a comment and not a faulty row.
 - Spaces of any kind around a cell's text are dropped. One between a comma and a quote is refused.
 - An identifier can't be blank or hold a control character.

@@ -149,7 +149,13 @@ fn cells_of(number: Int, line: [u8]) -> List<Text> {
   claim if fails BadRow(bad) { cells_in(line) is none and bad.number == number }
 
   text = line.trim().utf8() else fail BadRow { number, reason: "it isn't UTF-8" }
-  if not starts_with_mark(text) { return split_cells(number, text) }
+  bare = unicode.trim(text.trim_prefix("\u{feff}"))
+  if not bare.starts_with("#") { return split_cells(number, text) }
+
+  // What follows a lone CR may be rows, from a file with old Mac line ends.
+  if bare.has('\r') {
+    fail BadRow { number, reason: "{csv.ErrorKind.bare_cr.message()}" }
+  }
 
   // `#7,500` may be a debt, and `# January 7, 2027` a note. A wrong guess would change the total.
   row = row_of(number, split_cells(number, text)) catch _ { return [] }
@@ -158,10 +164,6 @@ fn cells_of(number: Int, line: [u8]) -> List<Text> {
     reason: "it could be a comment or the account \"{row.account}\". "
       + "Put an account in quotes, or end a comment with a period",
   }
-}
-
-fn starts_with_mark(text: Str) -> Bool {
-  unicode.trim(text.trim_prefix("\u{feff}")).starts_with("#")
 }
 
 fn split_cells(number: Int, text: Str) -> List<Text> {

@@ -1261,7 +1261,9 @@ test "no notes change the root or a proof, wherever they're added" (notes: List<
     var lines = round_ledger.lines().map(line => "{line}")
     for (pick, note) in notes {
       // The period keeps a note from reading as an account too.
-      lines.insert(Int(pick) % (lines.size + 1), "#{note.replace("\n", ".\n#")}.")
+      for part in note.split_in(ascii_set("\r\n")) {
+        lines.insert(Int(pick) % (lines.size + 1), "#{part}.")
+      }
     }
 
     write_file("ledger.csv", lines.join("\n"))
