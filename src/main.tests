@@ -1302,3 +1302,13 @@ test "a comment doesn't hide the rows after a lone CR" with scenarios {
     expect_refusal("ann,100\n{comment}bo,200\rcy,300\r", "row 2: a CR isn't followed by an LF")
   })
 }
+
+test "a mistyped row doesn't vanish because its account starts with #" with scenarios {
+  in_round(() => {
+    expect_refusal(
+      "ann,100\n#1042,{each("12.50", "1,500", `"1,200"`, "", "500 # checked")}\n",
+      "row 2: it could be a comment or a faulty row. Put an account in quotes, "
+        + "or put a space after a comment's # and end it with a period",
+    )
+  })
+}
