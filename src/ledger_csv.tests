@@ -69,7 +69,9 @@ table Note      | text: Str {
   rule          | "##########"
   comma         | "# Exported 2027-01-07, before opening"
   open_quote    | "# Zoë's note, \"unfinished"
-  like_header   | "#account,balance"
+  like_header   | "# account,balance"
+  heading       | "## Retail, savings"
+  one_word      | "#checked"
   three_cells   | "# Total,9,999"
   ends_in_point | "# Exported January 7, 2027."
   control       | "#\u{1b}\ta"
@@ -99,14 +101,71 @@ test "a # later in a line starts no comment" {
     == [`row 1: the balance of "ann" isn't a whole number of cents from 0 to 9223372036854775807`]
 }
 
+const add_period = "end a comment with a period"
+const add_space_and_period = "put a space after a comment's # and end it with a period"
+
+// Rewords a note as its refusal says to.
+fn as_advised(note: Str, reason: Str) -> Text {
+  if reason.ends_with(add_period) { return "{note}." }
+  expect reason.ends_with(add_space_and_period)
+  (before, some(after)) = note.cut('#') else panic("a note has a #")
+  "{before}# {after}."
+}
+
 test "a line that could be a comment or an account is neither dropped nor counted" {
-  account = each("#7", "#", "# 7", "# Exported January 7")
+  (account, advice) = each(
+    ("#7", add_space_and_period),
+    ("#", add_space_and_period),
+    ("# 7", add_period),
+    ("# Exported January 7", add_period),
+  )
   line = "{each(Padding.all).text}{account},{each("500", " 2027", "0", "-5", "\"5\"")}"
-  expect reasons_for("{line}\naccount,balance\nann,5\n") == [
-    "row 1: it could be a comment or the account \"{account}\". "
-      + "Put an account in quotes, or end a comment with a period",
-  ]
-  expect read("{line}.\naccount,balance\nann,5\n").total == 5
+  reason = "row 1: it could be a comment or the account \"{account}\". Put an account in quotes, or {advice}"
+  expect reasons_for("{line}\naccount,balance\nann,5\n") == [reason]
+  expect read("{as_advised(line, reason)}\naccount,balance\nann,5\n").total == 5
+}
+
+// What rows and notes are made of, and mistyped with.
+table Scrap | text: Str {
+  mark      | "#"
+  space     | " "
+  tab       | "\t"
+  no_break  | "\u{a0}"
+  comma     | ","
+  quote     | "\""
+  period    | "."
+  minus     | "-"
+  number    | "1042"
+  word      | "zoë"
+}
+
+type Scraps = List<Scrap> where it.size <= 6
+
+fn text_of(scraps: [Scrap]) -> Text { scraps.map(scrap => "{scrap.text}").join("") }
+
+test "whatever is typed as its balance, a row is counted or named" (
+  padding: Padding,
+  start: Scraps,
+  typed: Scraps,
+) {
+  // README.md warns of an account that has a space right after the # that it starts with.
+  account = text_of(start.filter(scrap => not unicode.trim(scrap.text).is_empty()))
+  contents = "ann,5\n{padding.text}{each("", "#", "##")}{account},{text_of(typed)}\n"
+  ledger = read(contents) catch refused {
+    expect refused.reasons().map(reason => "{reason.cut(':').0}") == ["row 2"]
+    return
+  }
+
+  expect ledger.rows.size == 2
+}
+
+test "any note is accepted, at the latest once its refusal's advice is followed" (
+  padding: Padding,
+  words: Scraps,
+) {
+  var note = "{padding.text}#{text_of(words)}{each("", ", 2027")}"
+  if reasons_for("ann,5\n{note}") is [reason] { note = as_advised(note, reason) }
+  expect read("ann,5\n{note}").rows == [Row { number: 1, account: "ann", cents: 5 }]
 }
 
 // The rest writes files from generated lines, and knows from those what reading should give.

@@ -19,11 +19,22 @@ pub spec fn cells_in(line: [u8]) -> List<Text>? {
   []
 }
 
-// Whether a marked line has text after a lone CR, which some programs show as another line.
+// Whether a marked line could be a mistyped row, or has text after a lone CR, which some programs
+// show as another line.
 pub spec fn could_hide_row(line: [u8]) -> Bool {
   opaque
 
-  line.trim().utf8() is some(text) and unicode.trim(text.trim_prefix("\u{feff}")).has('\r')
+  whole = line.trim().utf8() else return false
+  text = unicode.trim(whole.trim_prefix("\u{feff}"))
+  text.has('\r') or (text.has(',') and not has_space_after_marks(text))
+}
+
+spec fn has_space_after_marks(text: [u8]) -> Bool {
+  any at in 0..text.size {
+    (every earlier in 0..at { text[earlier] == '#' })
+      and text.decode_char(at) is some((char, _))
+      and char.is_space()
+  }
 }
 
 // Whether the line is UTF-8 that starts as a comment does.
