@@ -1,12 +1,7 @@
 # Notes
 
 ## Open questions
-- **Is `#7,500` a comment or an account?** Every line that starts with `#` was meant to be a
-  comment. But that one has always been the account `#7`, and CSV writers don't quote it, so
-  skipping it would silently publish too small a total, against rule 1. Counting it is no safer,
-  since the note `# Exported January 7, 2027` has the same shape. So for now a line that starts with
-  `#` and also reads as an account and a whole number of cents is refused, by its row. If no
-  identifier ever starts with `#`, or with `#` and a space, that refusal can go, or be narrowed.
+None.
 
 ## Rules that must always hold
 1. The published total is exactly what the ledger owes, and every node's sum is the sum of its two
@@ -28,15 +23,18 @@
 11. A batch passes only if verified proofs of different accounts add up to exactly my root's total.
 12. With a ledger and `--root`, no proof is shown or saved for another root.
 13. Adding a comment to my ledger never gives it another root, so `--root` still accepts it and the
-    proofs that I sent still verify. One that could be an account is refused until I reword it.
+    proofs that I sent still verify. One that could be a row is refused until I reword it, and
+    following the refusal's advice gets it accepted.
 14. The row number that I'm given, in a refusal or a lookup, is the line's number in my own file,
     counting the header, blank lines and comments.
+15. No row of my ledger drops out of the total unannounced, beyond the limit that README.md gives,
+    and no comment adds to it.
 
 ## Other rules
 - A ledger's line is a comment if it starts with `#`, after any byte-order mark and spaces of any
   kind. It's skipped as a blank line is, even before the header, and has to be UTF-8.
 - A comment with text after a lone CR is refused by its row. A `#` in quotes starts no comment.
-- A line such as `#7,12.50`, which could never be counted, is a comment and not a faulty row.
+- Any kind of space after a comment's opening `#`s lets it hold a comma, even a tab.
 - Spaces of any kind around a cell's text are dropped. One between a comma and a quote is refused.
 - An identifier can't be blank or hold a control character.
 - Identifiers are compared exactly as they're written, in a ledger and in a lookup.

@@ -158,12 +158,26 @@ fn cells_of(number: Int, line: [u8]) -> List<Text> {
   }
 
   // `#7,500` may be a debt, and `# January 7, 2027` a note. A wrong guess would change the total.
-  row = row_of(number, split_cells(number, text)) catch _ { return [] }
-  fail BadRow {
-    number,
-    reason: "it could be a comment or the account \"{row.account}\". "
-      + "Put an account in quotes, or end a comment with a period",
+  row = some(row_of(number, split_cells(number, text))) catch _ { none }
+  is_spaced = has_space_after_marks(bare)
+  if row is none and (is_spaced or not bare.has(',')) { return [] }
+  fail BadRow { number, reason: explain_doubt(row, is_spaced) }
+}
+
+fn has_space_after_marks(text: [u8]) -> Bool {
+  text.decode_char(text.skip(0, "#")) is some((char, _)) and char.is_space()
+}
+
+// The advice has to clear both reasons for doubt, or a note would only be refused again.
+fn explain_doubt(row: Row?, is_spaced: Bool) -> Text {
+  other = if row is some(found) { "the account \"{found.account}\"" } else { "a faulty row" }
+  advice = if is_spaced {
+    "end a comment with a period"
+  } else {
+    "put a space after a comment's # and end it with a period"
   }
+
+  "it could be a comment or {other}. Put an account in quotes, or {advice}"
 }
 
 fn split_cells(number: Int, text: Str) -> List<Text> {

@@ -30,11 +30,9 @@ pub spec fn could_hide_row(line: [u8]) -> Bool {
 }
 
 spec fn has_space_after_marks(text: [u8]) -> Bool {
-  any at in 0..text.size {
-    (every earlier in 0..at { text[earlier] == '#' })
-      and text.decode_char(at) is some((char, _))
-      and char.is_space()
-  }
+  text.find_where(byte => byte != '#') is some(at)
+    and text.decode_char(at) is some((char, _))
+    and char.is_space()
 }
 
 // Whether the line is UTF-8 that starts as a comment does.

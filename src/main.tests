@@ -1260,9 +1260,10 @@ test "no notes change the root or a proof, wherever they're added" (notes: List<
     sent = run_held("proof cy")
     var lines = round_ledger.lines().map(line => "{line}")
     for (pick, note) in notes {
-      // The period keeps a note from reading as an account too.
+      // The space and the period keep a note with a comma from reading as a row too.
       for part in note.split_in(ascii_set("\r\n")) {
-        lines.insert(Int(pick) % (lines.size + 1), "#{part}.")
+        gap = if part.has(',') { " " } else { "" }
+        lines.insert(Int(pick) % (lines.size + 1), "#{gap}{part}.")
       }
     }
 
