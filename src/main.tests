@@ -1313,3 +1313,35 @@ test "a mistyped row doesn't vanish because its account starts with #" with scen
     )
   })
 }
+
+test "a second byte-order mark doesn't turn a comment into an account, or hide a repeat"
+    with scenarios {
+  in_round(() => {
+    marks = "\u{feff}".repeat(each(1, 2))
+    expect_refusal("{marks}ann,120000\nann,3400\n", `row 2: "ann" is already in row 1`)
+    expect_refusal(
+      "{marks}# Exported January 7, 2027\nann,120000\n",
+      `row 1: it could be a comment or the account "# Exported January 7". `
+        + "Put an account in quotes, or end a comment with a period",
+    )
+  })
+}
+
+test "comments and rows are told apart after two byte-order marks" with scenarios {
+  in_round(() => {
+    write_file(
+      "ledger.csv",
+      "\u{feff}\u{feff}## Retail, savings\r\naccount,balance\r\n#checked\r\n\"#1042\",500\r\n"
+        + "# Exported January 7, 2027.\r\n\u{feff}\u{feff}ann,100\r\n",
+    )
+    stdout = """
+      Accounts: 2
+      Total:    600 cents
+      Root:     ef9f1d4243856c44798fbaedbc686f6b9b7004b1cb2014b1c34f7a4ff8cf46a3:600
+      "#1042" has 500 cents, in row 4.
+      "ann" has 100 cents, in row 6.
+
+      """
+    expect run_command("ledger.csv", input: "lookup #1042\nann\n") == CommandResult { stdout }
+  })
+}
