@@ -305,3 +305,40 @@ test "however its lines end, a ledger counts every row or names the line that ha
   expect reasons_for(contents).map(reason => "{reason.cut(':').0}") == crowded
   if crowded.is_empty() { expect read(contents).total == total }
 }
+
+fn outcome_of(contents: [u8]) -> (List<Row>, List<Text>) {
+  ledger = read(contents) catch refused { return ([], refused.reasons()) }
+  (ledger.rows, [])
+}
+
+fn Written.bytes(self) -> List<u8> {
+  match self {
+    :entry(holder, cents, layout) => layout.entry(holder.account, "{cents}")
+    :blank(layout) => layout.line("")
+    :comment(note, layout) => layout.line(note.text)
+    :flawed(flaw) => flaw.bytes
+  }
+}
+
+// A none is a byte-order mark.
+type Lead = List<Padding?> where it.size <= 5
+
+test "byte-order marks among the spaces that start its lines make no difference to a ledger" (
+  first: (Lead, Layout),
+  rest: List<(Lead, Written)>,
+) {
+  lines = [(first.0, first.1.entry("account", "balance"))]
+    + rest.map(((lead, written)) => (lead, written.bytes()))
+  var plain = List<u8>(), marked = List<u8>()
+  for (lead, line) in lines {
+    for padding in lead {
+      plain.extend(padding?.text else "")
+      marked.extend(padding?.text else "\u{feff}")
+    }
+
+    plain.extend(concat([line, "\n"]))
+    marked.extend(concat([line, "\n"]))
+  }
+
+  expect outcome_of(marked) == outcome_of(plain)
+}

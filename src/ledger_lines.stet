@@ -24,8 +24,8 @@ pub spec fn cells_in(line: [u8]) -> List<Text>? {
 pub spec fn could_hide_row(line: [u8]) -> Bool {
   opaque
 
-  whole = line.trim().utf8() else return false
-  text = unicode.trim(whole.trim_prefix("\u{feff}"))
+  whole = text_in(line) else return false
+  text = unicode.trim(whole)
   text.has('\r') or (text.has(',') and not has_space_after_marks(text))
 }
 
@@ -39,15 +39,29 @@ spec fn has_space_after_marks(text: [u8]) -> Bool {
 pub spec fn is_marked(line: [u8]) -> Bool {
   opaque
 
-  line.trim().utf8() is some(text) and unicode.trim(text.trim_prefix("\u{feff}")).starts_with("#")
+  text_in(line) is some(text) and unicode.trim(text).starts_with("#")
+}
+
+// Returns none if the line isn't UTF-8.
+spec fn text_in(line: [u8]) -> Str? {
+  if line.size > 1 << 48 { return none }
+  as_if_no_byte_order_marks(line).trim().utf8()
+}
+
+// A byte-order mark counts for nothing, as long as only spaces and such marks come before it.
+pub spec fn as_if_no_byte_order_marks(line: [u8]) -> [u8] {
+  claim result.size <= line.size
+
+  (char, size) = line.decode_char(0) else return line
+  if char == '\u{feff}' { return as_if_no_byte_order_marks(line[size..]) }
+  if char.is_space() { line[..size] + as_if_no_byte_order_marks(line[size..]) } else { line }
 }
 
 // What the line says as plain CSV, which has no comments. Returns none if it isn't CSV in UTF-8.
 pub spec fn csv_cells_in(line: [u8]) -> List<Text>? {
   opaque
 
-  if line.size > 1 << 48 { return none }
-  records = csv.rows(try line.trim().utf8(), ',') catch _ { return none }
+  records = csv.rows(try text_in(line), ',') catch _ { return none }
   cells = records.first() else return []
   cells.map(cell => unicode.trim(cell))
 }
