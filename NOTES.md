@@ -31,8 +31,10 @@ None.
     and no comment adds to it.
 
 ## Other rules
-- A ledger's line is a comment if it starts with `#`, after any byte-order mark and spaces of any
-  kind. It's skipped as a blank line is, even before the header, and has to be UTF-8.
+- However many byte-order marks are among the spaces that start a ledger's line, it's read as it
+  would be with none. One that comes later, or in quotes, is part of its cell.
+- A ledger's line is a comment if it starts with `#`, after spaces of any kind. It's skipped as a
+  blank line is, even before the header, and has to be UTF-8.
 - A comment with text after a lone CR is refused by its row. A `#` in quotes starts no comment.
 - Any kind of space after a comment's opening `#`s lets it hold a comma, even a tab.
 - Spaces of any kind around a cell's text are dropped. One between a comma and a quote is refused.

@@ -3,8 +3,9 @@ import csv
 import unicode
 import ./ledger { Ledger, Problem, Row, max_cents, offends, owed_by }
 import ./ledger_lines {
-  are_rows_of, balance_in, cells_in, csv_entry_in, entry_in, has_cells, header_is_no_entry,
-  is_marked, is_skipped, is_unreadable, is_unsound, marked_is_no_entry, owed_in, passes_limit, says,
+  are_rows_of, as_if_no_byte_order_marks, balance_in, cells_in, csv_entry_in, entry_in, has_cells,
+  header_is_no_entry, is_marked, is_skipped, is_spaced_note, is_unreadable, is_unsound,
+  marked_is_no_entry, owed_in, passes_limit, says,
 }
 
 pub data BadRow { number: Int, reason: Text }
@@ -148,8 +149,9 @@ fn cells_of(number: Int, line: [u8]) -> List<Text> {
   claim if succeeds { cells_in(line) == result }
   claim if fails BadRow(bad) { cells_in(line) is none and bad.number == number }
 
-  text = line.trim().utf8() else fail BadRow { number, reason: "it isn't UTF-8" }
-  bare = unicode.trim(text.trim_prefix("\u{feff}"))
+  kept = without_byte_order_marks(line)
+  text = kept.trim().utf8() else fail BadRow { number, reason: "it isn't UTF-8" }
+  bare = unicode.trim(text)
   if not bare.starts_with("#") { return split_cells(number, text) }
 
   // What follows a lone CR may be rows, from a file with old Mac line ends.
@@ -164,7 +166,25 @@ fn cells_of(number: Int, line: [u8]) -> List<Text> {
   fail BadRow { number, reason: explain_doubt(row, is_spaced) }
 }
 
+// Drops those that are among the spaces at the start. The CSV reader would skip just one, and take
+// the others for part of the account.
+fn without_byte_order_marks(line: [u8]) -> List<u8> {
+  claim result == as_if_no_byte_order_marks(line)
+
+  var spaces = List<u8>(), rest = line
+  while rest.decode_char(0) is some((char, size)) and (char.is_space() or char == '\u{feff}') {
+    invariant spaces + as_if_no_byte_order_marks(rest) == as_if_no_byte_order_marks(line)
+
+    if char.is_space() { spaces.extend(rest[..size]) }
+    rest = rest[size..]
+  }
+
+  spaces + rest
+}
+
 fn has_space_after_marks(text: [u8]) -> Bool {
+  claim result == is_spaced_note(text)
+
   text.decode_char(text.skip(0, "#")) is some((char, _)) and char.is_space()
 }
 

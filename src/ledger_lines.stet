@@ -26,10 +26,13 @@ pub spec fn could_hide_row(line: [u8]) -> Bool {
 
   whole = text_in(line) else return false
   text = unicode.trim(whole)
-  text.has('\r') or (text.has(',') and not has_space_after_marks(text))
+  text.has('\r') or (text.has(',') and not is_spaced_note(text))
 }
 
-spec fn has_space_after_marks(text: [u8]) -> Bool {
+// Whether a space comes right after the #s that the text starts with.
+pub spec fn is_spaced_note(text: [u8]) -> Bool {
+  opaque
+
   text.find_where(byte => byte != '#') is some(at)
     and text.decode_char(at) is some((char, _))
     and char.is_space()
