@@ -1345,3 +1345,42 @@ test "comments and rows are told apart after two byte-order marks" with scenario
     expect run_command("ledger.csv", input: "lookup #1042\nann\n") == CommandResult { stdout }
   })
 }
+
+// The rest is about proofs that were wrapped and indented on their way.
+const names_ledger = "Ann Lee,120000\nbo,3400\nCy van Dam,9876500\n"
+const names_root = "d720f15326dcd864e77ea3068e258cfded4da7b9a9df6d31bb3daa746acdd6e8:9999900"
+
+fn indented(text: Str, indent: Str) -> Text {
+  text.lines().map(line => "{indent}{line}\n").join("")
+}
+
+test "a proof is verified after fmt, or after fold and an indent" with scenarios {
+  in_round(() => {
+    write_file("ledger.csv", names_ledger)
+    line = printed_proof("Ann Lee")
+    mailed = each(line.replace(" ", "\n"), indented(wrapped(line, 72), "    "))
+    stdout = """
+      Verified: "Ann Lee" is counted with 120,000 cents, in a total of 9,999,900 cents.
+      Root:     {names_root}
+
+      """
+    expect verify_sent(mailed, names_root) == CommandResult { stdout }
+    expect run_command("", input: "{mailed}{names_root}\n") == CommandResult { stdout }
+  })
+}
+
+test "a batch is verified though its files were wrapped and then indented" with scenarios {
+  in_round(() => {
+    write_file("ledger.csv", names_ledger)
+    write_file("batch/ann.json", indented(wrapped(printed_proof("Ann Lee"), 72), "    "))
+    write_file("batch/bo.json", indented(wrapped(printed_proof("bo"), 60), "  "))
+    write_file(
+      "batch/cy.json",
+      indented(printed_proof("Cy van Dam").replace("n D", "n\nD"), "    "),
+    )
+    expect verify_batch(names_root) == CommandResult {
+      stdout: "Verified: the whole total of 9,999,900 cents is covered by 3 proofs.\n"
+        + "Root:     {names_root}\n",
+    }
+  })
+}
