@@ -1384,3 +1384,152 @@ test "a batch is verified though its files were wrapped and then indented" with 
     }
   })
 }
+
+// What an account is made of, between its first and last letters.
+table Piece       | text: Str {
+  letter          | "n"
+  space           | " "
+  spaces          | "   "
+  no_break        | "\u{a0}"
+  accented        | "ë"
+  astral          | "𝄞"
+  byte_order_mark | "\u{feff}"
+  quote           | "\""
+  backslash       | "\\"
+  brace           | "}"
+}
+
+type Pieces = List<Piece> where it.size <= 12
+
+fn account_of(pieces: [Piece]) -> Text { "A{pieces.map(piece => "{piece.text}").join("")}e" }
+
+type Columns = Int where 1 <= it <= 80
+
+// The bits of `at_spaces` say which spaces get a break in their place.
+type Wrap = by_chars(Columns) | by_bytes(Columns) | at_spaces(u8) | at_every_space
+
+table Indent | text: Str {
+  flush      | ""
+  space      | " "
+  spaces     | "    "
+  tab        | "\t"
+  no_break   | "\u{a0} "
+}
+
+data Mailing { wrap: Wrap, indent: Indent, has_crlf: Bool }
+
+fn Wrap.lines_of(self, line: Str) -> List<List<u8>> {
+  match self {
+    :by_chars(width) => wrapped(line, width).bytes.split('\n').map(part => copy part)
+    :by_bytes(width) => line.bytes.chunks(width).map(part => copy part)
+    :at_every_space => Wrap.at_spaces(0xff).lines_of(line)
+    :at_spaces(bits) => {
+      var text = ""
+      for at, word in line.split(' ').list() {
+        if at > 0 {
+          text.add(if (Int(bits) >> ((at - 1) % 8)) % 2 == 1 { "\n" } else { " " })
+        }
+
+        text.add(word)
+      }
+
+      text.bytes.split('\n').map(part => copy part)
+    }
+  }
+}
+
+fn Mailing.of(self, line: Str) -> List<u8> {
+  end = if @has_crlf { "\r\n" } else { "\n" }
+  @wrap.lines_of(line.trim()).flat_map(part => concat([@indent.text, part, end]))
+}
+
+// Gives the text to --verify, to --verify-all, and to the prompt in each way that it can be piped.
+fn verdicts_on(sent: [u8], its_root: Str) -> List<CommandResult> {
+  write_file("batch/sent.json", sent)
+  [verify_sent(sent, its_root), verify_batch(its_root)]
+    + ["", "verify ", "verify\n"].map(command => {
+      run_command("", input: concat([command, sent, "{its_root}\n"]))
+    })
+}
+
+test "wrapping and indenting a proof makes no difference to its verdict" (
+  pieces: Pieces,
+  mailing: Mailing,
+) with scenarios {
+  as_holder(() => {
+    [line, its_root] = homemade_proof(account_of(pieces)).lines() else panic("a proof and a root")
+    verdicts = verdicts_on("{line}\n", its_root)
+    expect verdicts.all(run => run.exit_code == 0)
+    expect verdicts_on(mailing.of(line), its_root) == verdicts
+  })
+}
+
+test "a proof that was wrapped and indented is verified on a terminal" (
+  pieces: Pieces,
+  mailing: Mailing,
+) with scenarios {
+  as_holder(() => {
+    [line, its_root] = homemade_proof(account_of(pieces)).lines() else panic("a proof and a root")
+
+    // A terminal only passes on text, so it can't have a line that ends inside a character.
+    pasted = mailing.of(line).into_text() else return
+    app = start_command("", has_terminal: true)
+    press(app, "", "sumtree>")
+    press(app, "\u{1b}[200~{pasted}\u{1b}[201~\r", "Published root:")
+    press(app, "{its_root}\r", "Verified:")
+  })
+}
+
+type Change = letter_added | letter_dropped | balance | shares | sibling_sum | sibling_hash
+
+fn Change.made_to(self, take issued: Proof) -> Proof {
+  var changed = issued
+  match self {
+    :letter_added => changed.account.add("e")
+    :letter_dropped => _ = changed.account.pop()
+    :balance => changed.balance += 1
+    :shares => {
+      changed.left.cents += 1
+      changed.right.cents -= 1
+    }
+    :sibling_sum => changed.left.path[0].node.sum += 1
+    :sibling_hash => changed.right.path[0].node.hash[0] ^= 1
+  }
+
+  changed
+}
+
+test "however it's wrapped and indented, a changed proof is rejected, and for the same reason" (
+  pieces: Pieces,
+  mailing: Mailing,
+  change: Change,
+) with scenarios {
+  in_round(() => {
+    account = account_of(pieces)
+    write_file("ledger.csv", "\"{account.replace("\"", "\"\"")}\",1200\nbo,0\n")
+    [_, _, root_line, line] = run_command("ledger.csv", input: "proof {account}").stdout.lines()
+      else panic("a summary and a proof")
+    its_root = root_line.trim_prefix("Root:").trim()
+    forged = formats.write_proof(change.made_to(formats.read_proof(line)))
+    verdicts = verdicts_on("{forged}\n", its_root)
+    expect verdicts.all(run => run.exit_code == 1 and run.stdout.is_empty())
+    expect verdicts_on(mailing.of(forged), its_root) == verdicts
+  })
+}
+
+// These widths put no break in place of a space, and leave no space on a line of its own. Either
+// would give the very text that the sound proof can have after it's mailed.
+test "a space that's added to an account or dropped from it isn't put right" with scenarios {
+  as_holder(() => {
+    (account, forged) = each(("Ann Lee", "AnnLee"), ("AnnLee", "Ann Lee"), ("Ann Lee", "Ann  Lee"))
+    [line, its_root] = homemade_proof(account).lines() else panic("a proof and a root")
+    mailing = Mailing {
+      wrap: :by_chars(each(2, 14, 16, 72)),
+      indent: each(Indent.all),
+      has_crlf: false,
+    }
+
+    verdicts = verdicts_on(mailing.of(line.replace(account, forged)), its_root)
+    expect verdicts.all(run => run.exit_code == 1 and run.stdout.is_empty())
+  })
+}
