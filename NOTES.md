@@ -29,6 +29,8 @@ None.
     counting the header, blank lines and comments.
 15. No row of my ledger drops out of the total unannounced, beyond the limit that README.md gives,
     and no comment adds to it.
+16. A proof that was only wrapped and indented verifies, and shows my account exactly as the ledger
+    has it. One with its account changed never does, beyond the limit that README.md gives.
 
 ## Other rules
 - However many byte-order marks are among the spaces that start a ledger's line, it's read as it
@@ -65,17 +67,19 @@ None.
 - The index is saved last, and its lines end in LF. An `issue` that fails or is stopped leaves the
   proofs that it had written, so the folder has to be emptied before another try.
 - A proof doesn't carry its root. With a ledger loaded, an empty root means that ledger's.
-- A pasted proof may be broken into lines anywhere. The breaks are dropped, and so are the spaces
-  beside them unless they're in quotes. It ends at the line that closes its braces.
-- A blank line ends an unfinished proof. So does a root, which then isn't asked for again.
+- A proof may be broken into lines anywhere, even inside a character. It verifies if it does with
+  every break read as a space, or with every break dropped. Then the spaces beside a break are
+  dropped too unless they're in quotes, and lines of only spaces are all kept or all dropped.
+- Each of those is tried with the first line's indent taken off the others, and left on. After
+  `verify` on the same line, the indent is what follows the first space.
+- A pasted proof ends at the line that closes its braces. A blank line ends an unfinished one,
+  unless it's inside the account. A root ends it anywhere, and then isn't asked for again.
 - A sender's account is shown in quotes, with its control characters escaped or replaced.
 - `--verify` opens no prompt, reads nothing but its file, and writes no file.
 - It needs `--root`, which is read as at the prompt, and takes no ledger, `--secret` or `--out`. A
   mistake in those, or a file that can't be read, exits with 2, and is never "NOT verified".
 - Its file has to hold one proof, of any length, and nothing else but a byte-order mark at its
   start. Its lines are joined as a paste's are, but a blank one doesn't end it.
-- In that file, a line may also be broken inside a character. Lines of only spaces are dropped, even
-  in quotes, unless the proof verifies with all of them kept, as a wrapped account's would be.
 - `--verify-all` has the same rules for its options and for each file, and can't go with `--verify`.
 - It judges the files whose names end in `.json`, in lower case, even hidden ones. A folder or a
   pipe with such a name is ignored. A link that's broken or leads out of the folder can't be read.

@@ -7,7 +7,7 @@ pub type Command =
   | show_proof(Text)
   | export(Text)  // Even with no account, since in a pipe an answer follows it.
   | issue
-  | verify(pasted: Text)
+  | verify(pasted: List<u8>)
   | root
   | help
   | quit
@@ -25,13 +25,13 @@ pub const help = """
   quit             leave, as Ctrl-D does
   """
 
-pub fn parse(line: Str) -> Command {
-  whole = unicode.trim(line)
+pub fn parse(line: [u8]) -> Command {
+  text = line.utf8_lossy()
+  whole = unicode.trim(text)
   (word, rest) = whole.cut(' ')
   argument = unicode.trim(rest else "")
 
-  // A proof keeps the spaces at the end, since it may have been wrapped in its account.
-  (_, padding) = unicode.split_suffix_where(line, char => char.is_space())
+  // A proof keeps the spaces around it, since it may have been indented, or wrapped in its account.
   match (word, argument) {
     ("", _) => :nothing
     ("issue", "") => :issue
@@ -42,9 +42,9 @@ pub fn parse(line: Str) -> Command {
     ("lookup", _) => :lookup(argument)
     ("proof", _) => :show_proof(argument)
     ("export", _) => :export(argument)
-    ("verify", "") => :verify("")
-    ("verify", _) => :verify(argument + padding)
-    _ if looks_like_proof(whole) => :verify(whole + padding)
+    ("verify", "") => :verify([])
+    ("verify", _) => :verify(line.cut_bytes("verify ").1 else panic("the line has that word"))
+    _ if looks_like_proof(whole) => :verify(line)
     else => :lookup(whole)
   }
 }
@@ -64,9 +64,10 @@ test parse {
   "export"         => :export("")
   "issue"          => :issue
   "issue 12"       => :lookup("issue 12")
-  "verify"         => :verify("")
-  `verify {"a `    => :verify(`{"a `)
-  `{"account":`    => :verify(`{"account":`)
+  "verify"         => :verify([])
+  `verify {"a `    => :verify(concat([`{"a `]))
+  `verify   {"a`   => :verify(concat([`  {"a`]))
+  ` {"account":`   => :verify(concat([` {"account":`]))
   "\{3F2504E0}"    => :lookup("\{3F2504E0}")
   "lookup"         => :needs_account
 }

@@ -1,50 +1,49 @@
 // Gathers the lines of a pasted proof, and tells where it ends.
 //
 // This only follows braces and quotes, so it looks at each byte once, and it takes a proof whole
-// even if there's a mistake in the middle. `formats.read_proof` judges the text afterwards.
-import unicode
+// even if there's a mistake in the middle. `verdicts.verified_proof` judges it afterwards.
 
-pub const line_breaks = ascii_set("\r\n")
+pub type Place = outside_quotes | in_quotes | after_backslash
 
-type Place = outside_quotes | in_quotes | after_backslash
-
+// The lines are kept as bytes, since they may have been wrapped in the middle of a character.
 pub type Paste {
-  pub readonly text: Text = "",
+  pub readonly bytes: List<u8> = [],
   open_braces: Int = 0,
+  strings_begun: Int = 0,
   place: Place = :outside_quotes,
 }
 
 pub fn Paste.new() -> Paste { Paste {} }
 
-// The line breaks are dropped, since a proof has none of its own and may have been wrapped
-// anywhere. A terminal hands over a whole paste at once, and a pipe a line at a time.
-pub fn Paste.add(edit self, lines: Str) {
-  for line in lines.split_in(line_breaks) { @add_line(line) }
+// A terminal hands over a whole paste at once, and a pipe a line at a time.
+pub fn Paste.add(edit self, lines: [u8]) {
+  for byte in lines { @follow(byte) }
+  @bytes.extend(lines)
+  @bytes.push('\n')
 }
 
 pub fn Paste.is_unfinished(self) -> Bool { @open_braces > 0 }
 
-// Spaces at a line's ends are only layout, unless they're in quotes, as in an account.
-fn Paste.add_line(edit self, line: Str) {
-  (indent, rest) = unicode.split_prefix_where(line, char => char.is_space())
-  (middle, padding) = unicode.split_suffix_where(rest, char => char.is_space())
-  if @place != :outside_quotes { @append(indent) }
-  @append(middle)
-  if @place != :outside_quotes { @append(padding) }
-}
-
-fn Paste.append(edit self, piece: Str) {
-  for byte in piece.bytes { @follow(byte) }
-  @text.add(piece)
-}
+// A proof's first string is the word "account", and its second is the account.
+pub fn Paste.ends_in_account(self) -> Bool { @strings_begun == 2 and @place != :outside_quotes }
 
 fn Paste.follow(edit self, byte: u8) {
   match (@place, byte) {
     (:outside_quotes, '{') => @open_braces += 1
     (:outside_quotes, '}') => @open_braces -= 1
-    (:outside_quotes, '"') | (:after_backslash, _) => @place = :in_quotes
-    (:in_quotes, '"') => @place = :outside_quotes
-    (:in_quotes, '\\') => @place = :after_backslash
+    (:outside_quotes, '"') => @strings_begun += 1
     else => {}
+  }
+
+  @place = @place.after(byte)
+}
+
+// A line break and an indent may have come between a backslash and what it escapes.
+pub fn Place.after(self, byte: u8) -> Place {
+  match (self, byte) {
+    (:outside_quotes, '"') | (:after_backslash, '!'..='~') => :in_quotes
+    (:in_quotes, '"') => :outside_quotes
+    (:in_quotes, '\\') => :after_backslash
+    else => self
   }
 }

@@ -1,8 +1,9 @@
 import json
 import ./formats
 import ./inclusion { Proof }
+import ./wrapping
 
-// Expects the paste to be unfinished until its last line, and returns its text.
+// Expects the paste to be unfinished until its last line, and returns its plainest reading.
 fn gathered(lines: [Str]) -> Text {
   var paste = Paste.new()
   for at, line in lines {
@@ -11,7 +12,7 @@ fn gathered(lines: [Str]) -> Text {
   }
 
   expect not paste.is_unfinished()
-  paste.text
+  wrapping.readings(paste.bytes).last() else panic("it's text")
 }
 
 test "a proof that's spread over lines is unfinished until its last" (shown: Proof) {

@@ -5,8 +5,9 @@ import terminal
 import extra/prompt
 import extra/tui
 
-// `interrupted` is Ctrl-C, and `ended` is Ctrl-D or the end of the input.
-pub type Reply = line(Text) | interrupted | ended
+// `interrupted` is Ctrl-C, and `ended` is Ctrl-D or the end of the input. A line needn't be text,
+// since a proof may have been wrapped in the middle of a character.
+pub type Reply = line(List<u8>) | interrupted | ended
 
 pub type Questions { editor: prompt.Input?, input: io.Reader }
 
@@ -37,7 +38,7 @@ pub fn Questions.confirm(edit self, question: Str) -> Bool {
   }
 
   :line(answer) = @read_plain_line("{question} [y/N]") else return false
-  answer.trim().lower_ascii() is "y" | "yes"
+  answer.utf8_lossy().trim().lower_ascii() is "y" | "yes"
 }
 
 spec fn is_yes(answer: Str) -> Bool {
@@ -59,7 +60,7 @@ fn confirm_on_terminal(question: Str) -> Bool {
 fn edit_line(edit editor: prompt.Input, label: Str) -> Reply {
   editor.label = [tui.Run { text: label }]
   match terminal.prompt(screen => with screen_io.ScreenIo = screen { editor.read() }) {
-    :text(typed) => :line(typed)
+    :text(typed) => :line(copy typed.bytes)
     :interrupted => :interrupted
     :eof => :ended
   }
@@ -69,5 +70,5 @@ fn edit_line(edit editor: prompt.Input, label: Str) -> Reply {
 fn Questions.read_plain_line(edit self, label: Str) -> Reply {
   if Terminal.is_terminal(:input) { io.print_error(label) }
   line = @input.read_line() else return :ended
-  :line(line.utf8_lossy())
+  :line(line)
 }

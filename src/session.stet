@@ -129,34 +129,36 @@ fn Session.issue(edit self) {
 
 // Both questions are asked before either answer is judged, so that a script's later lines are never
 // taken for something else.
-fn Session.verify(edit self, pasted: Str) {
+fn Session.verify(edit self, pasted: [u8]) {
   claim succeeds == print_verified called
   claim before print_verified(_, root) {
     last Session.ask_for_root returned asked and asked == root
   }
 
-  text = @ask_for_proof(pasted)
+  sent = @ask_for_proof(pasted)
   root = @ask_for_root()
-  print_verified(verified_proof(text, root), root)
+  print_verified(verified_proof(sent, root), root)
 }
 
 // `start` is what was on the command's own line.
-fn Session.ask_for_proof(edit self, start: Str) -> Text {
+fn Session.ask_for_proof(edit self, start: [u8]) -> List<u8> {
   var pasted = Paste.new()
-  pasted.add(if start.is_empty() { @line_of_proof("Proof: ") } else { "{start}" })
+  pasted.add(if start.is_empty() { @line_of_proof("Proof: ") } else { copy start })
   while pasted.is_unfinished() {
     more = @line_of_proof("  ... ")
-    if unicode.trim(more).is_empty() { break }
+
+    // Wrapping can leave a blank line among an account's spaces, but nowhere else.
+    if unicode.trim(more.utf8_lossy()).is_empty() and not pasted.ends_in_account() { break }
     pasted.add(more)
   }
 
-  pasted.text
+  pasted.bytes
 }
 
 // A root here means that the proof was cut short, and that the next line is a command again.
-fn Session.line_of_proof(edit self, label: Str) -> Text {
+fn Session.line_of_proof(edit self, label: Str) -> List<u8> {
   line = @answer_to(label)
-  if formats.read_root(unicode.trim(line)) is not none {
+  if formats.read_root(unicode.trim(line.utf8_lossy())) is not none {
     fail not_verified("that isn't a whole proof.")
   }
 
@@ -165,14 +167,14 @@ fn Session.line_of_proof(edit self, label: Str) -> Text {
 
 fn Session.ask_for_root(edit self) -> Node {
   hint = if @audit is none { "" } else { " (Enter for this ledger's)" }
-  line = @answer_to("Published root{hint}: ")
+  line = @answer_to("Published root{hint}: ").utf8_lossy()
   answer = unicode.trim(line)
   if answer.is_empty() and @audit is some(audit) { return audit.root }
   formats.read_root(answer)
     else fail not_verified("a root is 64 hex digits, a colon and the total in cents.")
 }
 
-fn Session.answer_to(edit self, label: Str) -> Text {
+fn Session.answer_to(edit self, label: Str) -> List<u8> {
   :line(answer) = @questions.ask(label) else fail not_verified("a proof and a root are needed.")
   answer
 }

@@ -105,6 +105,18 @@ for target in missing ../sent.json /dev/stdin; do
   expect_text err batch/link.json
 done
 
+# A proof verifies after the real tools have wrapped it, even inside a character, and indented it.
+echo 'Zoë van Dam,34' > names.csv
+echo 'proof Zoë van Dam' | expect_exit 0 "$PROGRAM" names.csv
+root=$(sed -n 's/^Root: *//p' out)
+tail -n 1 out > sent.json
+for wrap in fmt 'fmt -w 1' 'fold -w 72' 'fold -b -w 15' 'fold -s -w 20'; do
+  $wrap sent.json | sed 's/^/    /' > mailed.json
+  expect_exit 0 verify_file mailed.json "$root"
+  expect_text out 'Verified: "Zoë van Dam" is counted with 34 cents'
+  { cat mailed.json; echo "$root"; } | "$PROGRAM" | cmp - out
+done
+
 printf 'ann,1200\nbo,-34\n' > negative.csv
 expect_exit 1 "$PROGRAM" negative.csv
 expect_text err 'row 2: "bo" has a negative balance'

@@ -1,0 +1,68 @@
+// Undoes the wrapping and indenting that a proof may have had on its way.
+//
+// A proof is one line, with no spaces but its account's. The lines alone can't show whether a break
+// there took the place of a space, or whether a space beside one is only layout. So there may be
+// several readings, and only a root can tell which is right.
+import unicode
+import ./paste { Place }
+
+pub const byte_order_mark = "\u{feff}"
+
+// Returns what the line may have been, the likeliest first. There's none if it isn't UTF-8.
+pub fn readings(sent: [u8]) -> List<Text> {
+  lines = sent.replace("\r\n", "\n").replace("\r", "\n")
+  indent = indent_of(lines)
+  if indent.is_empty() { return unwrapped(lines) }
+
+  // It may be that only the first line was indented.
+  unwrapped(lines.replace("\n{indent}", "\n")) + unwrapped(lines)
+}
+
+// A proof starts with a brace, so the spaces before that aren't its own.
+fn indent_of(lines: [u8]) -> Text {
+  before = lines.cut('{').0.utf8_lossy()
+  unicode.split_suffix_where(before, char => char.is_space() and char != '\n').1
+}
+
+fn unwrapped(lines: [u8]) -> List<Text> {
+  whole = with_whole_chars(lines).into_text() else return []
+  text = unicode.trim(whole.trim_prefix(byte_order_mark))
+  if not text.has('\n') { return [text] }
+
+  // Each break took the place of a space, or none did. The first is likelier if it gives a proof at
+  // all, since wrapping at a fixed width breaks the hashes too.
+  all = text.split('\n').list()
+  var found: List<Text> = [text.replace("\n", " "), joined(all)]
+
+  // A line of spaces is blank, unless it was cut from a wrapped account.
+  filled = all.filter(line => not unicode.trim(line).is_empty())
+  if filled.size < all.size { found.push(joined(filled)) }
+  found
+}
+
+// A program that wraps by bytes, as `fold` does, may break a line in the middle of a character.
+fn with_whole_chars(lines: [u8]) -> List<u8> {
+  var mended = List<u8>()
+  for byte in lines {
+    continues_char = byte is 0x80..=0xbf
+    while continues_char and mended.last() == '\n' { _ = mended.pop() }
+    mended.push(byte)
+  }
+
+  mended
+}
+
+// Spaces at a line's ends are only layout, unless they're in quotes, as in an account.
+fn joined(lines: [Str]) -> Text {
+  var text = "", place = Place.outside_quotes
+  for line in lines {
+    (indent, rest) = unicode.split_prefix_where(line, char => char.is_space())
+    (middle, padding) = unicode.split_suffix_where(rest, char => char.is_space())
+    if place != :outside_quotes { text.add(indent) }
+    text.add(middle)
+    for byte in middle.bytes { place = place.after(byte) }
+    if place != :outside_quotes { text.add(padding) }
+  }
+
+  text
+}
