@@ -1533,3 +1533,39 @@ test "a space that's added to an account or dropped from it isn't put right" wit
     expect verdicts.all(run => run.exit_code == 1 and run.stdout.is_empty())
   })
 }
+
+// The rest is about the files that an export mustn't replace.
+const plain_ledger = "ann,120000\nbo,3400\ncy,9876500\n"
+
+fn failed_export(reason: Str) -> Text {
+  "The export failed: {reason}. Use --out for another folder.\n"
+}
+
+test "an export doesn't replace the secret, even after a yes" with scenarios {
+  in_round(() => {
+    write_file("ledger.csv", plain_ledger)
+    write_file("bo.json", round_secret)
+    run = run_command("ledger.csv --secret bo.json --out .", input: "export bo\ny\n")
+    expect read_file("bo.json") == round_secret
+    expect run == CommandResult {
+      exit_code: 1,
+      stdout: noted_summary,
+      stderr: failed_export("./bo.json is this session's secret"),
+    }
+  })
+}
+
+test "an export doesn't replace another account's proof that was wrapped" with scenarios {
+  in_round(() => {
+    write_file("ledger.csv", plain_ledger)
+    folded = wrapped(printed_proof("ann"), 80)
+    write_file("exports/bo.json", folded)
+    run = run_command("ledger.csv", input: "export bo\ny\n")
+    expect read_file("exports/bo.json") == folded
+    expect run == CommandResult {
+      exit_code: 1,
+      stdout: noted_summary,
+      stderr: failed_export(`exports/bo.json holds the proof for "ann"`),
+    }
+  })
+}
