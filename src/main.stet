@@ -20,6 +20,14 @@ import ./session
 // Each of these has its own claims on when it writes.
 claim never uses files except [files.read, exports.save_proof, batch.issue, secret_file.load]
 
+// Only `save_private` can replace a file, and it's never given the session's secret or its ledger.
+claim before io.save_private(replaced, _) {
+  every cli.read<Options>(_, _, _, _, _) returned options {
+    io.is_same_file(replaced, options.secret_path()) returned false
+      and if options.ledger is some(file) { io.is_same_file(replaced, file.path()) returned false }
+  }
+}
+
 // Only a session writes proofs out, and it has a claim on which root they're for.
 claim never uses formats.write_proof except [session.run]
 

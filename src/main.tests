@@ -7,8 +7,8 @@ import system
 import tasks
 import extra/tui
 import server/scenarios {
-  CommandResult, HostProcess, becomes_true, check_concurrent, main_host, read_file, remove_file,
-  run_command, start_command, write_file,
+  CommandResult, HostProcess, becomes_true, check_concurrent, main_host, read_file, read_file_bytes,
+  remove_file, run_command, start_command, write_file,
 }
 import ./commands
 import ./formats
@@ -1567,5 +1567,87 @@ test "an export doesn't replace another account's proof that was wrapped" with s
       stdout: noted_summary,
       stderr: failed_export(`exports/bo.json holds the proof for "ann"`),
     }
+  })
+}
+
+type Input = secret | ledger
+
+// Ways in which an option can name exports/bo.json. test/run.sh tries links.
+table Alias  | path: Str {
+  plain      | "exports/bo.json"
+  roundabout | "./exports/../exports/bo.json"
+  other_case | "exports/BO.JSON"
+}
+
+test "by whatever name it was given, an export never replaces what the session was loaded from"
+    with scenarios {
+  in_round(() => {
+    (input, alias) = (each(Input.all), each(Alias.all))
+    main_host().edit_disk(disk => { disk.ignores_case = alias == :other_case })
+    write_file("ledger.csv", plain_ledger)
+    (contents, arguments) = match input {
+      :secret => (round_secret, "ledger.csv --secret {alias.path}")
+      :ledger => (plain_ledger, "{alias.path}")
+    }
+
+    write_file("exports/bo.json", contents)
+    held = each("", "--root {noted_root}")
+    run = run_command("{arguments} {held}", input: "export bo\ny\nexport ann\ny\n")
+    expect read_file("exports/bo.json") == contents
+    expect run == CommandResult {
+      exit_code: 1,
+      stdout: noted_summary + "Saved exports/ann.json.\n",
+      stderr: failed_export("exports/bo.json is this session's {input.name}"),
+    }
+  })
+}
+
+// Accounts that wrapping could make alike.
+table Namesake | account: Str | file: Str {
+  spaced       | "Ann Lee"    | "exports/Ann%20Lee.json"
+  unspaced     | "AnnLee"     | "exports/AnnLee.json"
+  wide         | "Ann  Lee"   | "exports/Ann%20%20Lee.json"
+  accented     | "Zoë"        | "exports/Zo%C3%AB.json"
+}
+
+fn ledger_of(holders: [Namesake], cents: Int) -> Text {
+  holders.map(holder => "{holder.account},{cents}\n").join("")
+}
+
+test "however a proof was mailed, its own account's export replaces it, and no other's does" (
+  holder: Namesake,
+  exported: Namesake,
+  mailing: Mailing,
+  is_of_earlier_root: Bool,
+) with scenarios {
+  in_round(() => {
+    write_file("ledger.csv", ledger_of(Namesake.all, 5))
+    mailed = concat([each("", "\u{feff}"), mailing.of(printed_proof(holder.account))])
+    write_file(exported.file, mailed)
+    if is_of_earlier_root { write_file("ledger.csv", ledger_of([exported], 6)) }
+
+    run = run_command("ledger.csv", input: "export {exported.account}\ny\n")
+    if holder == exported {
+      expect run.exit_code == 0 and read_file(exported.file) == printed_proof(exported.account)
+    } else {
+      expect run.exit_code == 1 and read_file_bytes(exported.file) == mailed
+      expect run.stderr == failed_export("{exported.file} holds the proof for \"{holder.account}\"")
+    }
+  })
+}
+
+test "a file that could be either of two holders' proofs is only replaced if the root says whose"
+    with scenarios {
+  in_round(() => {
+    (holder, exported) = (each(Namesake.spaced, :unspaced), each(Namesake.spaced, :unspaced))
+    write_file("ledger.csv", ledger_of(Namesake.all, 5))
+    broken = printed_proof(holder.account).replace(holder.account, "Ann\nLee")
+    write_file(exported.file, broken)
+    is_of_earlier_root = each(false, true)
+    if is_of_earlier_root { write_file("ledger.csv", ledger_of(Namesake.all, 6)) }
+
+    run = run_command("ledger.csv", input: "export {exported.account}\ny\n")
+    is_kept = holder != exported or is_of_earlier_root
+    expect run.exit_code == u8(is_kept) and (read_file(exported.file) == broken) == is_kept
   })
 }

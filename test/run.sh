@@ -117,6 +117,25 @@ for wrap in fmt 'fmt -w 1' 'fold -w 72' 'fold -b -w 15' 'fold -s -w 20'; do
   { cat mailed.json; echo "$root"; } | "$PROGRAM" | cmp - out
 done
 
+# No link lets an export replace the secret or the ledger.
+mkdir kept
+ln -s kept folder-link
+ln -s kept/bo.json file-link
+for alias in file-link folder-link/bo.json hard-link; do
+  for input in secret ledger; do
+    case $input in
+      secret) original=sumtree.secret; set -- ledger.csv --secret "$alias" ;;
+      ledger) original=ledger.csv; set -- "$alias" ;;
+    esac
+
+    cp "$original" kept/bo.json
+    [ -e hard-link ] || ln kept/bo.json hard-link
+    printf 'export bo\ny\n' | expect_exit 1 "$PROGRAM" "$@" --out kept
+    expect_text err "kept/bo.json is this session's $input."
+    cmp "$original" kept/bo.json
+  done
+done
+
 printf 'ann,1200\nbo,-34\n' > negative.csv
 expect_exit 1 "$PROGRAM" negative.csv
 expect_text err 'row 2: "bo" has a negative balance'
