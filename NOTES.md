@@ -1,7 +1,11 @@
 # Notes
 
 ## Open questions
-None.
+- **Should an export refuse every file whose holder can't be known for sure?** With a line break in
+  its account, the same text can be a proof of `Ann Lee` or of `AnnLee`, and only its root can tell.
+  If that isn't the session's root, refusing would also stop Ann Lee's export from replacing her own
+  word-wrapped one of last quarter. So for now the file is kept if it could be that of any other
+  account in the ledger. Otherwise the break is taken for a space if all the file's breaks can be.
 
 ## Rules that must always hold
 1. The published total is exactly what the ledger owes, and every node's sum is the sum of its two
@@ -31,6 +35,7 @@ None.
     and no comment adds to it.
 16. A proof that was only wrapped and indented verifies, and shows my account exactly as the ledger
     has it. One with its account changed never does, beyond the limit that README.md gives.
+17. No export costs me my secret, my ledger or another holder's proof, even after a yes.
 
 ## Other rules
 - However many byte-order marks are among the spaces that start a ledger's line, it's read as it
@@ -55,8 +60,9 @@ None.
 - The secret, the exports and a batch's index can be read only by the user who made them, even if an
   export replaces a file that others could read.
 - An export's name is the percent-encoded identifier, cut short with a hash if it's very long.
-- An export never replaces another account's proof, even after a yes. So on a disk that ignores
-  case, as a Mac's does, exports of `Ann` and `ann` need a folder each.
+- On a disk that ignores case, as a Mac's does, exports of `Ann` and `ann` need a folder each.
+- An export looks at what's in its way after the yes. The secret and the ledger are the files that
+  their names then lead to. A link out of the export's folder is refused as "access is denied".
 - Declining an export or a batch isn't a failure. In a pipe, the line after `export` or `issue` is
   its answer, even if the command fails.
 - `issue` needs a folder that's missing or empty, and a hidden file counts. It looks before it asks,

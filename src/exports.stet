@@ -1,11 +1,12 @@
 // Saves an account's proof in a file, if the user agrees. A batch's files are named here too.
 import codec
 import io
-import json
 import sha256
+import ./audit { Audit }
 import ./formats
 import ./inclusion { Proof }
 import ./questions { Questions }
+import ./verdicts { Rejection, possible_proofs }
 
 const kept_in_names =
   ascii_set_where(c => c is 'a'..='z' | 'A'..='Z' | '0'..='9' | '-' | '_' | '.' | '@')
@@ -13,11 +14,23 @@ const kept_in_names =
 // Most disks allow 255 bytes in a name.
 const max_stem_size = 200
 
-// The file has this other account's proof. That happens to Ann and ann on a disk that ignores case.
-pub data Taken { path: Path, account: Text }
+// The files that a session was loaded from.
+pub data Inputs { secret: Path, ledger: Path? }
+
+// Another account's proof is in the way of Ann and ann, on a disk that ignores case.
+pub type Occupant = secret | ledger | proof_for(account: Text)
+
+// The export's file has something that mustn't be lost.
+pub data Taken { path: Path, occupant: Occupant }
 
 // Returns where the proof was saved, or none if the user didn't agree.
-pub fn save_proof(edit questions: Questions, folder: Path, issued: Proof) -> Path? {
+pub fn save_proof(
+  edit questions: Questions,
+  folder: Path,
+  issued: Proof,
+  audit: Audit,
+  inputs: Inputs,
+) -> Path? {
   claim before io.save_private(_, _) { last Questions.confirm returned true }
   claim before io.save_new(_, _, _) { last Questions.confirm returned true }
   claim before io.make_folders(_, _) { last Questions.confirm returned true }
@@ -36,7 +49,14 @@ pub fn save_proof(edit questions: Questions, folder: Path, issued: Proof) -> Pat
   }
 
   if not questions.confirm(question) { return none }
-  if holder_of(path) is some(account) and account != issued.account { fail Taken { path, account } }
+  if io.is_same_file(path, inputs.secret) { fail Taken { path, occupant: :secret } }
+  if inputs.ledger is some(ledger) and io.is_same_file(path, ledger) {
+    fail Taken { path, occupant: :ledger }
+  }
+
+  if holder_of(path, issued.account, audit) is some(account) and account != issued.account {
+    fail Taken { path, occupant: :proof_for(account) }
+  }
 
   io.make_folders(folder)
   contents = file_text(issued)
@@ -49,11 +69,19 @@ pub fn save_proof(edit questions: Questions, folder: Path, issued: Proof) -> Pat
 
 pub fn file_text(issued: Proof) -> Text { "{formats.write_proof(issued)}\n" }
 
-// Returns none unless there's a file with a proof in it.
-fn holder_of(path: Path) -> Text? {
+// Returns none unless there's a file that --verify would read as a proof.
+fn holder_of(path: Path, exported: Str, audit: Audit) -> Text? {
   if io.stat(path)?.kind != :file { return none }
-  text = try io.read(path).utf8()
-  formats.read_proof(text).account catch json.Error(_) { none }
+  found = possible_proofs(io.read(path)) catch Rejection(_) { return none }
+  if found.first_where(held => held.verify(audit.root) == :verified) is some(sure) {
+    return sure.account
+  }
+
+  // With a break in its account, a proof for another root may be Ann Lee's or AnnLee's. Any other
+  // holder in the ledger gets the benefit of the doubt.
+  accounts = found.map(held => held.account)
+  accounts.first_where(account => account != exported and audit.ledger.find(account) is not none)
+    else accounts[0]
 }
 
 fn file_name(account: Str) -> Text {

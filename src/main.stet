@@ -103,7 +103,8 @@ fn run(options: Options) -> u8 {
   } else if options.verify_all is some(folder) {
     proof_folder.verify(folder.path(), root_to_verify(options, "--verify-all"))
   } else {
-    session.run(load_audit(options), options.export_folder(), options.export_folder_name())
+    inputs = exports.Inputs { secret: options.secret_path(), ledger: options.ledger?.path() }
+    session.run(load_audit(options), inputs, options.export_folder(), options.export_folder_name())
   }
 
   if is_done { 0 } else { 1 }
@@ -147,7 +148,7 @@ fn report_other_root(other: OtherRoot) -> u8 {
 fn main() -> u8 {
   // With --verify or --verify-all, there's no prompt, ledger or secret, and only what's verified
   // exits with 0.
-  claim before session.run(_, _, _) {
+  claim before session.run(_, _, _, _) {
     every cli.read<Options>(_, _, _, _, _) returned options { not options.is_for_files() }
   }
 
@@ -179,7 +180,7 @@ fn main() -> u8 {
   }
 
   // With --root, a session is only opened for a tree that has that root, and no secret is made.
-  claim before session.run(audit, _, _) {
+  claim before session.run(audit, _, _, _) {
     every cli.read<Options>(_, _, _, _, _) returned options {
       if options.root is some(typed) {
         audit is some(loaded) and formats.read_root(unicode.trim(typed)) == loaded.root

@@ -4,7 +4,7 @@ import unicode
 import ./audit { Audit }
 import ./batch
 import ./commands { Command }
-import ./exports
+import ./exports { Inputs }
 import ./formats
 import ./inclusion { Proof }
 import ./messages { Unmet, cents, proofs, quoted }
@@ -14,22 +14,28 @@ import ./questions { Questions }
 import ./verdicts { Rejection, not_verified, print_verified, verified_proof }
 
 // Without an audit, a session can only verify proofs, as an account holder does.
-type Session { audit: Audit?, export_folder: Path, folder_name: Text, questions: Questions }
+type Session {
+  audit: Audit?,
+  inputs: Inputs,
+  export_folder: Path,
+  folder_name: Text,
+  questions: Questions,
+}
 
 // Returns true if every command was done, and every proof was verified.
-pub fn run(take audit: Audit?, export_folder: Path, folder_name: Str) -> Bool {
+pub fn run(take audit: Audit?, inputs: Inputs, export_folder: Path, folder_name: Str) -> Bool {
   // Every proof that's shown or saved is for the tree that the session was given.
   claim before formats.write_proof(issued) {
     old audit is some(given) and issued.verify(given.root) == :verified
   }
 
-  var session = Session { audit, export_folder, folder_name, questions: Questions.new() }
+  var session = Session { audit, inputs, export_folder, folder_name, questions: Questions.new() }
   var is_all_done = true
   if session.audit is some(loaded) { print_root(loaded) }
   if Terminal.is_terminal(:input) { Console.print("Type help for the commands.") }
 
   loop {
-    invariant identical(session.audit, old audit)
+    invariant identical(session.audit, old audit) and identical(session.inputs, inputs)
 
     command = match session.questions.ask("sumtree> ") {
       :line(line) => commands.parse(line)
@@ -90,11 +96,10 @@ fn Session.export(edit self, account: Str) {
     fail unmet
   }
 
-  saved = exports.save_proof(edit @questions, @export_folder, issued) catch e {
+  audit = @audit else panic("the proof came from it")
+  saved = exports.save_proof(edit @questions, @export_folder, issued, audit, @inputs) catch e {
     match e {
-      exports.Taken(taken) => fail export_failed(
-        "{taken.path} holds the proof for {quoted(taken.account)}. Use --out for another folder."
-      )
+      exports.Taken(taken) => fail export_failed("{explain(taken)}. Use --out for another folder.")
       io.Error(reason) => fail export_failed("{reason}")
       else => fail e
     }
@@ -177,6 +182,14 @@ fn Session.ask_for_root(edit self) -> Node {
 fn Session.answer_to(edit self, label: Str) -> List<u8> {
   :line(answer) = @questions.ask(label) else fail not_verified("a proof and a root are needed.")
   answer
+}
+
+fn explain(taken: exports.Taken) -> Text {
+  match taken.occupant {
+    :secret => "{taken.path} is this session's secret"
+    :ledger => "{taken.path} is this session's ledger"
+    :proof_for(account) => "{taken.path} holds the proof for {quoted(account)}"
+  }
 }
 
 fn export_failed(reason: Str) -> Unmet { Unmet { message: "The export failed: {reason}" } }
