@@ -31,14 +31,14 @@ fn unwrapped(lines: [u8]) -> List<Text> {
 
   // Each break took the place of a space, or none did. The first is likelier if it gives a proof at
   // all, since wrapping at a fixed width breaks the hashes too.
-  all = text.split('\n').list()
-  var found: List<Text> = [text.replace("\n", " "), joined(all)]
+  var found: List<Text> = [text.replace("\n", " "), joined(text, keeps_blank_lines: true)]
 
   // A line of spaces is blank, unless it was cut from a wrapped account.
-  filled = all.filter(line => not unicode.trim(line).is_empty())
-  if filled.size < all.size { found.push(joined(filled)) }
+  if text.split('\n').any(is_blank) { found.push(joined(text, keeps_blank_lines: false)) }
   found
 }
+
+fn is_blank(line: Str) -> Bool { unicode.trim(line).is_empty() }
 
 // A program that wraps by bytes, as `fold` does, may break a line in the middle of a character.
 fn with_whole_chars(lines: [u8]) -> List<u8> {
@@ -53,9 +53,10 @@ fn with_whole_chars(lines: [u8]) -> List<u8> {
 }
 
 // Spaces at a line's ends are only layout, unless they're in quotes, as in an account.
-fn joined(lines: [Str]) -> Text {
+fn joined(lines: Str, keeps_blank_lines: Bool) -> Text {
   var text = "", place = Place.outside_quotes
-  for line in lines {
+  for line in lines.split('\n') {
+    if not keeps_blank_lines and is_blank(line) { continue }
     (indent, rest) = unicode.split_prefix_where(line, char => char.is_space())
     (middle, padding) = unicode.split_suffix_where(rest, char => char.is_space())
     if place != :outside_quotes { text.add(indent) }

@@ -15,6 +15,10 @@ grep -qF 'Verified: "account-765432" is counted with 765,432 cents' out
 { fold -b -w 1 exports/account-765432.json; yes ' ' | head -n 3000000; } > long.json
 timeout 20 "$PROGRAM" --verify long.json --root "$root" | cmp - out
 
+# The same goes if the blank lines are inside its account, and all of it was indented.
+{ head -n 15 long.json; yes ' ' | head -n 3000000; tail -n +16 long.json; } | sed 's/^/  /' > longer.json
+timeout 20 "$PROGRAM" --verify longer.json --root "$root" | cmp - out
+
 # A comment above every row moves the rows down, and leaves the root as it was.
 awk '{ print "# Checked, see page " NR; print }' ledger.csv > noted.csv
 echo account-765432 | "$PROGRAM" noted.csv --root "$root" > out
