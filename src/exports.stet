@@ -17,7 +17,7 @@ const max_stem_size = 200
 // The files that a session was loaded from.
 pub data Inputs { secret: Path, ledger: Path? }
 
-// Another account's proof is in the way of Ann and ann, on a disk that ignores case.
+// On a disk that ignores case, Ann's export can find ann's proof in its file.
 pub type Occupant = secret | ledger | proof_for(account: Text)
 
 // The export's file has something that mustn't be lost.

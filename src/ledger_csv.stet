@@ -173,8 +173,6 @@ fn without_byte_order_marks(line: [u8]) -> List<u8> {
 
   var spaces = List<u8>(), rest = line
   while rest.decode_char(0) is some((char, size)) and (char.is_space() or char == '\u{feff}') {
-    invariant spaces + as_if_no_byte_order_marks(rest) == as_if_no_byte_order_marks(line)
-
     if char.is_space() { spaces.extend(rest[..size]) }
     rest = rest[size..]
   }

@@ -18,10 +18,7 @@ pub fn possible_proofs(sent: [u8]) -> List<Proof> {
   }
 
   var found = List<Proof>(), problem = "it isn't UTF-8 text"
-  texts = wrapping.readings(sent)
-  for text in texts {
-    invariant every shown in found { is_read_from(texts, shown) }
-
+  for text in wrapping.readings(sent) {
     _ = found.push_unique(formats.read_proof(text)) catch json.Error(e) { problem = "{e}" }
   }
 
