@@ -15,18 +15,33 @@ import ./formats
 import ./inclusion { Proof, Share }
 import ./node
 
-const sample = "account,balance\nann,1200\nbo,0\nCy & Co/EU,98765\n"
+const sample_ledger = "account,balance\nann,1200\nbo,0\nCy & Co/EU,98765\n"
 const sample_secret = "00112233445566778899aabbccddeeff00112233445566778899aabbccddeeff\n"
 
 // Worked out apart from this program. If it changes, published roots can't be had again.
 const root = "316c3c43189d3945138d5080a75c7f29f61537ba5bd479a32bacd699155f0e46:99965"
 const summary = "Accounts: 3\nTotal:    99,965 cents\nRoot:     {root}\n"
 
-fn with_ledger(scene: fn()) {
+// The ledgers below have their roots with this secret.
+const counting_secret = "000102030405060708090a0b0c0d0e0f101112131415161718191a1b1c1d1e1f\n"
+
+const plain_ledger = "ann,120000\nbo,3400\ncy,9876500\n"
+const plain_root = "17fba08351a6acd852b8bf4f07a4b7507b71dc35eb9f308bd9160c8487b453b2:9999900"
+const plain_summary = "Accounts: 3\nTotal:    9,999,900 cents\nRoot:     {plain_root}\n"
+
+const round_ledger = "account,balance\nann,120000\nAnn,5\n\"Bo, Inc.\",3400\nissue,0\ncy,9876500\n"
+const round_root = "71d37bc1d071a29f22a44235e7edbd64c6d553f4911bdd14a2e7e2e67f5a9685:9999905"
+const round_summary = "Accounts: 5\nTotal:    9,999,905 cents\nRoot:     {round_root}\n"
+
+const names_ledger = "Ann Lee,120000\nbo,3400\nCy van Dam,9876500\n"
+const names_root = "d720f15326dcd864e77ea3068e258cfded4da7b9a9df6d31bb3daa746acdd6e8:9999900"
+
+// Plays the scene on an auditor's machine, which has ledger.csv and sumtree.secret.
+fn with_ledger(ledger: Str = sample_ledger, secret: Str = sample_secret, scene: fn()) {
   scenarios.run(
     main,
     autostart: false,
-    files: [("ledger.csv", sample), ("sumtree.secret", sample_secret)],
+    files: [("ledger.csv", ledger), ("sumtree.secret", secret)],
     scene,
   )
 }
@@ -76,8 +91,7 @@ test "whatever fails, a root that was shown can be had again" with scenarios {
 }
 
 test "an unsound ledger is refused, with its rows named" with scenarios {
-  with_ledger(() => {
-    write_file("ledger.csv", sample + "di,-5\nann,1\n")
+  with_ledger(sample_ledger + "di,-5\nann,1\n", () => {
     stderr = """
       sumtree: the ledger is refused, and no tree was built
         row 5: "di" has a negative balance, -5
@@ -152,9 +166,8 @@ test "nothing is saved or replaced without a yes" with scenarios {
 fn holder_of(path: Str) -> Text? { formats.read_proof(try read_file(path)).account }
 
 test "on a disk that ignores case, one holder's export doesn't replace another's" with scenarios {
-  with_ledger(() => {
+  with_ledger("Ann,5\nann,1200\n", () => {
     main_host().edit_disk(disk => { disk.ignores_case = true })
-    write_file("ledger.csv", "Ann,5\nann,1200\n")
     run = run_command("ledger.csv", input: "export Ann\ny\nexport ann\ny\n")
     expect holder_of("exports/Ann.json") == "Ann"
     expect run.exit_code == 1
@@ -181,9 +194,8 @@ test "whatever is exported after it, a saved file stays its own holder's" (
   order: Exports,
   ignores_case: Bool,
 ) with scenarios {
-  with_ledger(() => {
+  with_ledger(Twin.all.map(twin => "{twin.account},5").join("\n"), () => {
     main_host().edit_disk(disk => { disk.ignores_case = ignores_case })
-    write_file("ledger.csv", Twin.all.map(twin => "{twin.account},5").join("\n"))
     var saved = List<(Text, Twin)>()
     for twin in order {
       run = run_command("ledger.csv", input: "export {twin.account}\ny\n")
@@ -604,15 +616,14 @@ type Holders = List<(Text, u32)> where it.size <= 4
 
 test "every export verifies against its own root, and no other ledger's" (holders: Holders)
     with scenarios {
-  with_ledger(() => {
-    // The marks keep the accounts apart, and keep any spaces at their ends from being dropped.
-    var accounts = List<Text>(), ledger = "{sample}"
-    for at, (name, balance) in holders {
-      accounts.push("{at}<{printf.replace_control_chars(name)}>")
-      ledger.add("\"{accounts[at].replace("\"", "\"\"")}\",{balance}\n")
-    }
+  // The marks keep the accounts apart, and keep any spaces at their ends from being dropped.
+  var accounts = List<Text>(), ledger = "{sample_ledger}"
+  for at, (name, balance) in holders {
+    accounts.push("{at}<{printf.replace_control_chars(name)}>")
+    ledger.add("\"{accounts[at].replace("\"", "\"\"")}\",{balance}\n")
+  }
 
-    write_file("ledger.csv", ledger + "di,1\n")
+  with_ledger(ledger + "di,1\n", () => {
     for account in accounts + ["bo"] {
       [_, _, root_line, saved] = run_command("ledger.csv", input: "export {account}\ny\n").stdout
           .lines()
@@ -732,26 +743,13 @@ test "a file that can't be read exits with 2" with scenarios {
 }
 
 // The rest is about a round: a published root, a batch of proofs, and the check of that batch.
-const round_ledger = "account,balance\nann,120000\nAnn,5\n\"Bo, Inc.\",3400\nissue,0\ncy,9876500\n"
-const round_secret = "000102030405060708090a0b0c0d0e0f101112131415161718191a1b1c1d1e1f\n"
-const round_root = "71d37bc1d071a29f22a44235e7edbd64c6d553f4911bdd14a2e7e2e67f5a9685:9999905"
-const round_summary = "Accounts: 5\nTotal:    9,999,905 cents\nRoot:     {round_root}\n"
-
-fn in_round(scene: fn()) {
-  scenarios.run(
-    main,
-    autostart: false,
-    files: [("ledger.csv", round_ledger), ("sumtree.secret", round_secret)],
-    scene,
-  )
-}
 
 fn run_held(input: Str) -> CommandResult {
   run_command("ledger.csv --root {round_root}", input: input)
 }
 
 test "a ledger that has the published root gets the usual session" with scenarios {
-  in_round(() => {
+  with_ledger(round_ledger, counting_secret, () => {
     input = "ann\nproof Ann\nexport cy\ny\n"
     held = run_held(input)
     expect held.exit_code == 0 and held.stdout.starts_with(round_summary)
@@ -761,7 +759,7 @@ test "a ledger that has the published root gets the usual session" with scenario
 }
 
 test "with other rows or another secret, no command is run" with scenarios {
-  in_round(() => {
+  with_ledger(round_ledger, counting_secret, () => {
     if each(true, false) {
       write_file("ledger.csv", round_ledger.replace("120000", "119000").replace("3400", "4400"))
     } else {
@@ -780,7 +778,7 @@ test "with other rows or another secret, no command is run" with scenarios {
 
 test "a total that isn't the published one is given beside it, even if the hash is right"
     with scenarios {
-  in_round(() => {
+  with_ledger(round_ledger, counting_secret, () => {
     expect run_command("ledger.csv --root {round_root[..64]}:1", input: "root\n") == CommandResult {
       exit_code: 1,
       stderr: "sumtree: this is not the published root. "
@@ -791,7 +789,7 @@ test "a total that isn't the published one is given beside it, even if the hash 
 
 test "with --root, a missing secret or a bad root exits with 2, and no secret is made"
     with scenarios {
-  in_round(() => {
+  with_ledger(round_ledger, counting_secret, () => {
     remove_file("sumtree.secret")
     expect run_held("issue\ny\n")
       == CommandResult { exit_code: 2, stderr: "sumtree: sumtree.secret: the secret is missing\n" }
@@ -826,7 +824,7 @@ fn rejected(reasons: [Text]) -> CommandResult {
 
 test "a whole batch is verified, however its files were wrapped and whatever is beside them"
     with scenarios {
-  in_round(() => {
+  with_ledger(round_ledger, counting_secret, () => {
     write_batch()
     write_file("batch/3.json", "\u{feff}{wrapped(printed_proof("Bo, Inc."), 15)}")
     for name in ["index.csv", "1.JSON", "1.json.txt", "json", "old/1.json", "old.json/1.json"] {
@@ -838,7 +836,7 @@ test "a whole batch is verified, however its files were wrapped and whatever is 
 }
 
 test "a batch that lacks a proof falls short, unless its balance is zero" with scenarios {
-  in_round(() => {
+  with_ledger(round_ledger, counting_secret, () => {
     write_batch()
     remove_file("batch/4.json")
     expect verify_batch()
@@ -885,7 +883,7 @@ test "a copy of one proof can't stand in for another of the same balance" with s
 
 test "every file at fault is named safely, in byte order, even if the total is covered"
     with scenarios {
-  in_round(() => {
+  with_ledger(round_ledger, counting_secret, () => {
     write_batch()
     for name in ["é", system.decode_file_name([0x80]), "a\nVerified\u{202e}", "Z", ""] {
       write_file("batch/{name}.json", bo_proof)
@@ -923,7 +921,7 @@ test "a batch needs a proof, even if the total is zero" with scenarios {
 }
 
 test "a mistake beside --verify-all exits with 2" with scenarios {
-  in_round(() => {
+  with_ledger(round_ledger, counting_secret, () => {
     write_batch()
     expect_mistake("--verify-all batch", "--verify-all needs --root ROOT, the published root")
     expect_mistake(
@@ -940,7 +938,7 @@ test "a mistake beside --verify-all exits with 2" with scenarios {
 }
 
 test "a batch that can't be read exits with 2, and isn't judged" with scenarios {
-  in_round(() => {
+  with_ledger(round_ledger, counting_secret, () => {
     write_batch()
     write_file("batch/0.json", "forged")
     main_host().edit_disk(disk => { disk.denied = ["batch/4.json"] })
@@ -972,7 +970,7 @@ const round_index = """
 const not_empty = "The batch wasn't issued: exports isn't empty. Use --out for another folder.\n"
 
 test "a round: the proofs are issued once, and pass together and alone" with scenarios {
-  in_round(() => {
+  with_ledger(round_ledger, counting_secret, () => {
     answers = """
       "issue" has 0 cents, in row 5.
       Nothing was saved.
@@ -1015,17 +1013,16 @@ test "any ledger's batch is whole, on either kind of disk" (
   twins: Exports,
   ignores_case: Bool,
 ) with scenarios {
-  in_round(() => {
-    main_host().edit_disk(disk => { disk.ignores_case = ignores_case })
-    var accounts: List<Text> = ["index.csv"], ledger = "index.csv,0\n"
-    marked = holders.map(((name, balance)) => (".{printf.replace_control_chars(name)}.", balance))
-    for (account, balance) in marked + twins.map(twin => (twin.account, u32(5))) {
-      if accounts.has(account) { continue }
-      accounts.push(account)
-      ledger.add("\"{account.replace("\"", "\"\"")}\",{balance}\n")
-    }
+  var accounts: List<Text> = ["index.csv"], ledger = "index.csv,0\n"
+  marked = holders.map(((name, balance)) => (".{printf.replace_control_chars(name)}.", balance))
+  for (account, balance) in marked + twins.map(twin => (twin.account, u32(5))) {
+    if accounts.has(account) { continue }
+    accounts.push(account)
+    ledger.add("\"{account.replace("\"", "\"\"")}\",{balance}\n")
+  }
 
-    write_file("ledger.csv", ledger)
+  with_ledger(ledger, () => {
+    main_host().edit_disk(disk => { disk.ignores_case = ignores_case })
     run = run_command("ledger.csv --out batch", input: "issue\ny\n")
     expect run.exit_code == 0
     expect_whole_batch(accounts, run.stdout.lines()[2].trim_prefix("Root:").trim())
@@ -1034,8 +1031,7 @@ test "any ledger's batch is whole, on either kind of disk" (
 
 test "a batch's file is the account's export, and its folder is shown as it was given"
     with scenarios {
-  in_round(() => {
-    write_file("ledger.csv", "Cy & Co/EU,5\n")
+  with_ledger("Cy & Co/EU,5\n", () => {
     folder = each("q1", "./q1/", "2027/./q1", "first round/q1")
     run = run_command("ledger.csv --out '{folder}'", input: "issue\nYes\n")
     expect run.stdout.ends_with("\nIssued 1 proof in {folder}.\n")
@@ -1048,7 +1044,7 @@ test "a batch's file is the account's export, and its folder is shown as it was 
 }
 
 test "no batch is issued without a yes, and no folder is made" with scenarios {
-  in_round(() => {
+  with_ledger(round_ledger, counting_secret, () => {
     expect run_held("issue\n{each("", "\n", "n\n", "yesterday\n")}")
       == CommandResult { stdout: round_summary + "Nothing was saved.\n" }
     expect not main_host().edit_disk(disk => disk.is_folder("exports"))
@@ -1056,7 +1052,7 @@ test "no batch is issued without a yes, and no folder is made" with scenarios {
 }
 
 test "a folder with anything in it is left as it was" with scenarios {
-  in_round(() => {
+  with_ledger(round_ledger, counting_secret, () => {
     name = each("cy.json", "index.csv", ".hidden", "old/cy.json")
     write_file("exports/{name}", "old")
     expect run_held("issue\ny\n")
@@ -1066,7 +1062,7 @@ test "a folder with anything in it is left as it was" with scenarios {
 }
 
 test "in a pipe, the line after an issue that fails is still its answer" with scenarios {
-  in_round(() => {
+  with_ledger(round_ledger, counting_secret, () => {
     answer = each("y", "ann", "quit")
     expect run_command("", input: "issue\n{answer}\nhelp\n") == CommandResult {
       exit_code: 1,
@@ -1084,7 +1080,7 @@ test "in a pipe, the line after an issue that fails is still its answer" with sc
 }
 
 test "on a terminal, issue asks once, and looks at the folder again after the yes" with scenarios {
-  in_round(() => {
+  with_ledger(round_ledger, counting_secret, () => {
     app = start_command("ledger.csv", has_terminal: true)
     press(app, "issue\r", "Save 5 proofs in exports?")
     write_file("exports/theirs", "")
@@ -1101,7 +1097,7 @@ test "on a terminal, issue asks once, and looks at the folder again after the ye
 fn issue_batch() -> CommandResult { run_command("ledger.csv --out batch", input: "issue\ny\n") }
 
 test "whichever write fails, the issue fails and leaves no index" with scenarios {
-  in_round(() => {
+  with_ledger(round_ledger, counting_secret, () => {
     change = each(0..=40)
     main_host().edit_disk(disk => { disk.failing_changes = [change] })
     run = issue_batch()
@@ -1120,7 +1116,7 @@ test "whichever write fails, the issue fails and leaves no index" with scenarios
 }
 
 test "through a crash or a power cut, an index is only ever beside a whole batch" with scenarios {
-  in_round(() => {
+  with_ledger(round_ledger, counting_secret, () => {
     run = simulate(() => issue_batch())
     if run.stdout.contains("Issued") or read_file("batch/index.csv") is not none {
       expect_whole_batch(round_accounts, round_root)
@@ -1129,7 +1125,7 @@ test "through a crash or a power cut, an index is only ever beside a whole batch
 }
 
 test "two batches that are issued at once never mix" with scenarios {
-  in_round(() => {
+  with_ledger(round_ledger, counting_secret, () => {
     write_file("other.csv", "di,7\ned,8\n")
     check_concurrent(
       "ledger.csv",
@@ -1141,7 +1137,7 @@ test "two batches that are issued at once never mix" with scenarios {
 }
 
 test "a file that turns up during an issue is never replaced, and the issue fails" with scenarios {
-  in_round(() => {
+  with_ledger(round_ledger, counting_secret, () => {
     path = "batch/{each("cy.json", "index.csv", "di.json")}"
     operation = each(1..=100)
     (run, was_in_time) = sim.pause_at_file_operation(
@@ -1166,7 +1162,7 @@ test "a file that turns up during an issue is never replaced, and the issue fail
 }
 
 test "a batch can be issued on a disk that has no locks" with scenarios {
-  in_round(() => {
+  with_ledger(round_ledger, counting_secret, () => {
     main_host().edit_disk(disk => { disk.has_flock = false })
     expect issue_batch().exit_code == 0
     expect_whole_batch(round_accounts, round_root)
@@ -1174,36 +1170,30 @@ test "a batch can be issued on a disk that has no locks" with scenarios {
 }
 
 // The rest is about comments in a ledger.
-const noted_root = "17fba08351a6acd852b8bf4f07a4b7507b71dc35eb9f308bd9160c8487b453b2:9999900"
-const noted_summary = "Accounts: 3\nTotal:    9,999,900 cents\nRoot:     {noted_root}\n"
 
 test "a lookup's row counts the comments above it" with scenarios {
-  in_round(() => {
-    ledger = """
-      # Exported 2027-01-07, before opening
-      #
+  ledger = """
+    # Exported 2027-01-07, before opening
+    #
 
-      account,balance
-      ann,120000
-      # Checked against the bank statement
-      bo,3400
-      cy,9876500
-      # End of export
-      """
-    write_file("ledger.csv", ledger)
+    account,balance
+    ann,120000
+    # Checked against the bank statement
+    bo,3400
+    cy,9876500
+    # End of export
+    """
+  with_ledger(ledger, counting_secret, () => {
     answers = "\"ann\" has 120,000 cents, in row 5.\n\"bo\" has 3,400 cents, in row 7.\n"
     expect run_command("ledger.csv", input: "ann\nbo\n")
-      == CommandResult { stdout: noted_summary + answers }
+      == CommandResult { stdout: plain_summary + answers }
   })
 }
 
 test "a spreadsheet's file may have comments, and a # inside an account" with scenarios {
-  in_round(() => {
-    write_file(
-      "ledger.csv",
-      "\u{feff}# Retail, savings, and \"other\r\nunit#4,250\r\n"
-        + "   # Zoë's note, \"unfinished\r\n\"Bo, Inc.\",3400\r\n",
-    )
+  ledger = "\u{feff}# Retail, savings, and \"other\r\nunit#4,250\r\n"
+    + "   # Zoë's note, \"unfinished\r\n\"Bo, Inc.\",3400\r\n"
+  with_ledger(ledger, counting_secret, () => {
     stdout = """
       Accounts: 2
       Total:    3,650 cents
@@ -1217,19 +1207,18 @@ test "a spreadsheet's file may have comments, and a # inside an account" with sc
 }
 
 test "a refusal's rows count the comments above them" with scenarios {
-  in_round(() => {
-    (rest, reason) = each(
-      (
-        "account,balance\nann,120000\n# Overdrawn\nbo,-3400\n",
-        `row 5: "bo" has a negative balance, -3400`,
-      ),
-      ("\naccount,balance\n# Nothing to report\n", "it has no accounts"),
-      (
-        "account,balance\nann,120000 # checked\nbo,3400\n",
-        `row 3: the balance of "ann" isn't a whole number of cents from 0 to 9223372036854775807`,
-      ),
-    )
-    write_file("ledger.csv", "# Exported at close of day\n{rest}")
+  (rest, reason) = each(
+    (
+      "account,balance\nann,120000\n# Overdrawn\nbo,-3400\n",
+      `row 5: "bo" has a negative balance, -3400`,
+    ),
+    ("\naccount,balance\n# Nothing to report\n", "it has no accounts"),
+    (
+      "account,balance\nann,120000 # checked\nbo,3400\n",
+      `row 3: the balance of "ann" isn't a whole number of cents from 0 to 9223372036854775807`,
+    ),
+  )
+  with_ledger("# Exported at close of day\n{rest}", () => {
     expect run_command("ledger.csv") == CommandResult {
       exit_code: 1,
       stderr: "sumtree: the ledger is refused, and no tree was built\n  {reason}\n",
@@ -1238,25 +1227,22 @@ test "a refusal's rows count the comments above them" with scenarios {
 }
 
 test "a ledger with comments issues a whole batch for the root that it had without" with scenarios {
-  in_round(() => {
-    write_file(
-      "ledger.csv",
-      "account,balance\n##########\nann,120000\nbo,3400\n"
-        + "# Root published, see the notice\ncy,9876500\n",
-    )
-    expect run_command("ledger.csv --root {noted_root}", input: "issue\ny\n")
-      == CommandResult { stdout: noted_summary + "Issued 3 proofs in exports.\n" }
+  ledger = "account,balance\n##########\nann,120000\nbo,3400\n"
+    + "# Root published, see the notice\ncy,9876500\n"
+  with_ledger(ledger, counting_secret, () => {
+    expect run_command("ledger.csv --root {plain_root}", input: "issue\ny\n")
+      == CommandResult { stdout: plain_summary + "Issued 3 proofs in exports.\n" }
     expect read_file("exports/index.csv") == "account,file\nann,ann.json\nbo,bo.json\ncy,cy.json\n"
-    expect run_command("--verify-all exports --root {noted_root}") == CommandResult {
+    expect run_command("--verify-all exports --root {plain_root}") == CommandResult {
       stdout: "Verified: the whole total of 9,999,900 cents is covered by 3 proofs.\n"
-        + "Root:     {noted_root}\n",
+        + "Root:     {plain_root}\n",
     }
   })
 }
 
 test "no notes change the root or a proof, wherever they're added" (notes: List<(u8, Text)>)
     with scenarios {
-  in_round(() => {
+  with_ledger(round_ledger, counting_secret, () => {
     sent = run_held("proof cy")
     var lines = round_ledger.lines().map(line => "{line}")
     for (pick, note) in notes {
@@ -1274,10 +1260,9 @@ test "no notes change the root or a proof, wherever they're added" (notes: List<
 
 test "an account that starts with # keeps its root in quotes, and is no comment at the prompt"
     with scenarios {
-  in_round(() => {
-    // This root is from before there were comments, when the row needed no quotes.
-    old_root = "1058d38043a534df3f4b2780c70ffb6e2b6d10b24c7c9555e4873a0f524202ad:501"
-    write_file("ledger.csv", "ann,1\n#7,500\n")
+  // This root is from before there were comments, when the row needed no quotes.
+  old_root = "1058d38043a534df3f4b2780c70ffb6e2b6d10b24c7c9555e4873a0f524202ad:501"
+  with_ledger("ann,1\n#7,500\n", counting_secret, () => {
     refused = run_command("ledger.csv")
     expect refused.exit_code == 1 and refused.stdout == ""
     expect refused.stderr.contains(`row 2: it could be a comment or the account "#7".`)
@@ -1298,14 +1283,14 @@ fn expect_refusal(ledger: Str, reason: Str) {
 }
 
 test "a comment doesn't hide the rows after a lone CR" with scenarios {
-  in_round(() => {
+  with_ledger(() => {
     comment = each("# Branch 2\r", "")
     expect_refusal("ann,100\n{comment}bo,200\rcy,300\r", "row 2: a CR isn't followed by an LF")
   })
 }
 
 test "a mistyped row doesn't vanish because its account starts with #" with scenarios {
-  in_round(() => {
+  with_ledger(() => {
     expect_refusal(
       "ann,100\n#1042,{each("12.50", "1,500", `"1,200"`, "", "500 # checked")}\n",
       "row 2: it could be a comment or a faulty row. Put an account in quotes, "
@@ -1316,7 +1301,7 @@ test "a mistyped row doesn't vanish because its account starts with #" with scen
 
 test "a second byte-order mark doesn't turn a comment into an account, or hide a repeat"
     with scenarios {
-  in_round(() => {
+  with_ledger(() => {
     marks = "\u{feff}".repeat(each(1, 2))
     expect_refusal("{marks}ann,120000\nann,3400\n", `row 2: "ann" is already in row 1`)
     expect_refusal(
@@ -1328,12 +1313,9 @@ test "a second byte-order mark doesn't turn a comment into an account, or hide a
 }
 
 test "comments and rows are told apart after two byte-order marks" with scenarios {
-  in_round(() => {
-    write_file(
-      "ledger.csv",
-      "\u{feff}\u{feff}## Retail, savings\r\naccount,balance\r\n#checked\r\n\"#1042\",500\r\n"
-        + "# Exported January 7, 2027.\r\n\u{feff}\u{feff}ann,100\r\n",
-    )
+  ledger = "\u{feff}\u{feff}## Retail, savings\r\naccount,balance\r\n#checked\r\n\"#1042\",500\r\n"
+    + "# Exported January 7, 2027.\r\n\u{feff}\u{feff}ann,100\r\n"
+  with_ledger(ledger, counting_secret, () => {
     stdout = """
       Accounts: 2
       Total:    600 cents
@@ -1347,16 +1329,13 @@ test "comments and rows are told apart after two byte-order marks" with scenario
 }
 
 // The rest is about proofs that were wrapped and indented on their way.
-const names_ledger = "Ann Lee,120000\nbo,3400\nCy van Dam,9876500\n"
-const names_root = "d720f15326dcd864e77ea3068e258cfded4da7b9a9df6d31bb3daa746acdd6e8:9999900"
 
 fn indented(text: Str, indent: Str) -> Text {
   text.lines().map(line => "{indent}{line}\n").join("")
 }
 
 test "a proof is verified after fmt, or after fold and an indent" with scenarios {
-  in_round(() => {
-    write_file("ledger.csv", names_ledger)
+  with_ledger(names_ledger, counting_secret, () => {
     line = printed_proof("Ann Lee")
     mailed = each(line.replace(" ", "\n"), indented(wrapped(line, 72), "    "))
     stdout = """
@@ -1370,8 +1349,7 @@ test "a proof is verified after fmt, or after fold and an indent" with scenarios
 }
 
 test "a batch is verified though its files were wrapped and then indented" with scenarios {
-  in_round(() => {
-    write_file("ledger.csv", names_ledger)
+  with_ledger(names_ledger, counting_secret, () => {
     write_file("batch/ann.json", indented(wrapped(printed_proof("Ann Lee"), 72), "    "))
     write_file("batch/bo.json", indented(wrapped(printed_proof("bo"), 60), "  "))
     write_file(
@@ -1504,9 +1482,8 @@ test "however it's wrapped and indented, a changed proof is rejected, and for th
   mailing: Mailing,
   change: Change,
 ) with scenarios {
-  in_round(() => {
-    account = account_of(pieces)
-    write_file("ledger.csv", "\"{account.replace("\"", "\"\"")}\",1200\nbo,0\n")
+  account = account_of(pieces)
+  with_ledger("\"{account.replace("\"", "\"\"")}\",1200\nbo,0\n", () => {
     [_, _, root_line, line] = run_command("ledger.csv", input: "proof {account}").stdout.lines()
       else panic("a summary and a proof")
     its_root = root_line.trim_prefix("Root:").trim()
@@ -1535,36 +1512,33 @@ test "a space that's added to an account or dropped from it isn't put right" wit
 }
 
 // The rest is about the files that an export mustn't replace.
-const plain_ledger = "ann,120000\nbo,3400\ncy,9876500\n"
 
 fn failed_export(reason: Str) -> Text {
   "The export failed: {reason}. Use --out for another folder.\n"
 }
 
 test "an export doesn't replace the secret, even after a yes" with scenarios {
-  in_round(() => {
-    write_file("ledger.csv", plain_ledger)
-    write_file("bo.json", round_secret)
+  with_ledger(plain_ledger, counting_secret, () => {
+    write_file("bo.json", counting_secret)
     run = run_command("ledger.csv --secret bo.json --out .", input: "export bo\ny\n")
-    expect read_file("bo.json") == round_secret
+    expect read_file("bo.json") == counting_secret
     expect run == CommandResult {
       exit_code: 1,
-      stdout: noted_summary,
+      stdout: plain_summary,
       stderr: failed_export("./bo.json is this session's secret"),
     }
   })
 }
 
 test "an export doesn't replace another account's proof that was wrapped" with scenarios {
-  in_round(() => {
-    write_file("ledger.csv", plain_ledger)
+  with_ledger(plain_ledger, counting_secret, () => {
     folded = wrapped(printed_proof("ann"), 80)
     write_file("exports/bo.json", folded)
     run = run_command("ledger.csv", input: "export bo\ny\n")
     expect read_file("exports/bo.json") == folded
     expect run == CommandResult {
       exit_code: 1,
-      stdout: noted_summary,
+      stdout: plain_summary,
       stderr: failed_export(`exports/bo.json holds the proof for "ann"`),
     }
   })
@@ -1581,22 +1555,21 @@ table Alias  | path: Str {
 
 test "by whatever name it was given, an export never replaces what the session was loaded from"
     with scenarios {
-  in_round(() => {
+  with_ledger(plain_ledger, counting_secret, () => {
     (input, alias) = (each(Input.all), each(Alias.all))
     main_host().edit_disk(disk => { disk.ignores_case = alias == :other_case })
-    write_file("ledger.csv", plain_ledger)
     (contents, arguments) = match input {
-      :secret => (round_secret, "ledger.csv --secret {alias.path}")
+      :secret => (counting_secret, "ledger.csv --secret {alias.path}")
       :ledger => (plain_ledger, "{alias.path}")
     }
 
     write_file("exports/bo.json", contents)
-    held = each("", "--root {noted_root}")
+    held = each("", "--root {plain_root}")
     run = run_command("{arguments} {held}", input: "export bo\ny\nexport ann\ny\n")
     expect read_file("exports/bo.json") == contents
     expect run == CommandResult {
       exit_code: 1,
-      stdout: noted_summary + "Saved exports/ann.json.\n",
+      stdout: plain_summary + "Saved exports/ann.json.\n",
       stderr: failed_export("exports/bo.json is this session's {input.name}"),
     }
   })
@@ -1620,8 +1593,7 @@ test "however a proof was mailed, its own account's export replaces it, and no o
   mailing: Mailing,
   is_of_earlier_root: Bool,
 ) with scenarios {
-  in_round(() => {
-    write_file("ledger.csv", ledger_of(Namesake.all, 5))
+  with_ledger(ledger_of(Namesake.all, 5), () => {
     mailed = concat([each("", "\u{feff}"), mailing.of(printed_proof(holder.account))])
     write_file(exported.file, mailed)
     if is_of_earlier_root { write_file("ledger.csv", ledger_of([exported], 6)) }
@@ -1638,9 +1610,8 @@ test "however a proof was mailed, its own account's export replaces it, and no o
 
 test "a file that could be either of two holders' proofs is only replaced if the root says whose"
     with scenarios {
-  in_round(() => {
+  with_ledger(ledger_of(Namesake.all, 5), () => {
     (holder, exported) = (each(Namesake.spaced, :unspaced), each(Namesake.spaced, :unspaced))
-    write_file("ledger.csv", ledger_of(Namesake.all, 5))
     broken = printed_proof(holder.account).replace(holder.account, "Ann\nLee")
     write_file(exported.file, broken)
     is_of_earlier_root = each(false, true)
