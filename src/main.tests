@@ -92,13 +92,8 @@ test "whatever fails, a root that was shown can be had again" with scenarios {
 
 test "an unsound ledger is refused, with its rows named" with scenarios {
   with_ledger(sample_ledger + "di,-5\nann,1\n", () => {
-    stderr = """
-      sumtree: the ledger is refused, and no tree was built
-        row 5: "di" has a negative balance, -5
-        row 6: "ann" is already in row 2
-
-      """
-    expect run_command("ledger.csv --secret new") == CommandResult { exit_code: 1, stderr }
+    expect run_command("ledger.csv --secret new")
+      == refused([`row 5: "di" has a negative balance, -5`, `row 6: "ann" is already in row 2`])
     expect read_file("new") is none
   })
 }
@@ -131,6 +126,13 @@ test "the session goes on after an unknown account, and exits with 1" with scena
     }
   })
 }
+
+// The root in the summary that starts a session.
+fn printed_root(run: CommandResult) -> Text { run.stdout.lines()[2].trim_prefix("Root:").trim() }
+
+fn quoted_row(account: Str, cents: Int) -> Text { "\"{account.replace("\"", "\"\"")}\",{cents}\n" }
+
+const no_ledger = "There's no ledger. To load one, run: sumtree LEDGER\n"
 
 // The line that `proof` prints, with its line break.
 fn printed_proof(account: Str) -> Text {
@@ -171,10 +173,7 @@ test "on a disk that ignores case, one holder's export doesn't replace another's
     run = run_command("ledger.csv", input: "export Ann\ny\nexport ann\ny\n")
     expect holder_of("exports/Ann.json") == "Ann"
     expect run.exit_code == 1
-    expect run.stderr == """
-      The export failed: exports/ann.json holds the proof for "Ann". Use --out for another folder.
-
-      """
+    expect run.stderr == failed_export(`exports/ann.json holds the proof for "Ann"`)
   })
 }
 
@@ -230,11 +229,8 @@ test "in a pipe, the line after an export that can't be made is still its answer
       stderr: "That command needs an account after it.\n",
     }
 
-    expect run_command("", input: "export ann\n{answer}\nhelp\n") == CommandResult {
-      exit_code: 1,
-      stdout: "{commands.help}\n",
-      stderr: "There's no ledger. To load one, run: sumtree LEDGER\n",
-    }
+    expect run_command("", input: "export ann\n{answer}\nhelp\n")
+      == CommandResult { exit_code: 1, stdout: "{commands.help}\n", stderr: no_ledger }
 
     write_file("exports/bo.json", "old")
     main_host().edit_disk(disk => { disk.denied = ["exports/ann.json"] })
@@ -305,8 +301,7 @@ test "wherever a proof's lines are broken, it's verified as if they weren't" (
   is_on_terminal: Bool,
 ) with scenarios {
   with_ledger(() => {
-    [line, its_root] = homemade_proof("Zoë \"{"& Co\u{a0}\\ ".repeat(9)}\{EU").lines()
-      else panic("a proof and a root")
+    (line, its_root) = homemade_proof("Zoë \"{"& Co\u{a0}\\ ".repeat(9)}\{EU")
     verdict = run_command("", input: "{line}\n{its_root}\n").stdout
     expect verdict.starts_with("Verified:")
 
@@ -314,7 +309,7 @@ test "wherever a proof's lines are broken, it's verified as if they weren't" (
     if is_on_terminal {
       app = start_command("", has_terminal: true)
       press(app, "", "sumtree>")
-      press(app, "\u{1b}[200~{pasted}\u{1b}[201~\r", "Published root:")
+      paste(app, pasted, "Published root:")
       press(app, "{its_root}\r", "Verified:")
     } else {
       expect run_command("", input: "{pasted}\n{its_root}\n") == CommandResult { stdout: verdict }
@@ -331,30 +326,27 @@ test "the root that's typed counts, and Enter stands for the ledger's own" with 
   })
 }
 
-fn expect_rejection(input: Str, reason: Str) {
-  expect run_command("", input: input)
-    == CommandResult { exit_code: 1, stderr: "NOT verified: {reason}\n" }
-}
+const other_root = "it was changed, or it was issued from another root."
 
 test "a proof that isn't verified says why, and exits with 1" with scenarios {
   with_ledger(() => {
     line = printed_proof("ann")
-    other_root = "it was changed, or it was issued from another root."
-    expect_rejection(line.replace(`"ann"`, `"bo"`) + root, other_root)
-    expect_rejection(line + root.replace(":99965", ":99964"), other_root)
-    expect_rejection(
-      line.replace(":1200,", ":1201,") + root,
-      "its shares don't add up to its balance.",
-    )
-    expect_rejection(
-      line.replace(":1200,", ":-1200,") + root,
-      `that isn't a proof: "balance": must be 0 to 9223372036854775807`,
-    )
     var huge = formats.read_proof(line)
     huge.right.path[0].node.sum = Int.max_value()
-    expect_rejection("{formats.write_proof(huge)}\n{root}", "its sums are too large.")
-    expect_rejection("{line}\n", "a root is 64 hex digits, a colon and the total in cents.")
-    expect_rejection(line, "a proof and a root are needed.")
+    for (input, reason) in [
+      (line.replace(`"ann"`, `"bo"`) + root, other_root),
+      (line + root.replace(":99965", ":99964"), other_root),
+      (line.replace(":1200,", ":1201,") + root, "its shares don't add up to its balance."),
+      (
+        line.replace(":1200,", ":-1200,") + root,
+        `that isn't a proof: "balance": must be 0 to 9223372036854775807`,
+      ),
+      ("{formats.write_proof(huge)}\n{root}", "its sums are too large."),
+      ("{line}\n", "a root is 64 hex digits, a colon and the total in cents."),
+      (line, "a proof and a root are needed."),
+    ] {
+      expect run_command("", input: input) == rejected([reason])
+    }
   })
 }
 
@@ -385,10 +377,7 @@ test "a proof that's cut short doesn't swallow its root, or the proof after it" 
 test "a mistake in the middle of a proof is blamed on it, and the rest isn't run" with scenarios {
   with_ledger(() => {
     pasted = json.pretty(printed_proof("ann").trim()).replace(" 1200,", " 1,200,")
-    run = run_command("", input: "{pasted}\n{root}\n")
-    expect run.exit_code == 1 and run.stdout.is_empty()
-    expect run.stderr.starts_with("NOT verified: that isn't a proof:")
-    expect run.stderr.lines().size == 1
+    expect_no_proof(run_command("", input: "{pasted}\n{root}\n"))
   })
 }
 
@@ -426,8 +415,8 @@ test "however a proof is damaged, it fails, and the one after its root is verifi
   })
 }
 
-// A proof for 3 cents and then its root, as anyone could make them for any account.
-fn homemade_proof(account: Str) -> Text {
+// A proof for 3 cents and its root, as anyone could make them for any account.
+fn homemade_proof(account: Str) -> (Text, Text) {
   salt: node.Hash = [0; 32]
   made = Proof {
     account,
@@ -437,7 +426,7 @@ fn homemade_proof(account: Str) -> Text {
   }
 
   top = node.parent(node.leaf(account, 1, salt), node.leaf(account, 2, salt)) else panic("3 fits")
-  "{formats.write_proof(made)}\n{formats.write_root(top)}\n"
+  (formats.write_proof(made), formats.write_root(top))
 }
 
 test "a sender's account can't pass for the rest of the line, or steer the terminal"
@@ -449,32 +438,27 @@ test "a sender's account can't pass for the rest of the line, or steer the termi
       ("ann\r\n\u{1b}[2K", `"ann\r\n\u001b[2K"`),
       ("a\u{7f}\u{9b}\u{202e}\u{2028}z", "\"a\u{fffd}\u{fffd}\u{fffd}\u{fffd}z\""),
     ] {
-      input = homemade_proof(account)
+      (line, its_root) = homemade_proof(account)
       stdout = """
         Verified: {shown} is counted with 3 cents, in a total of 3 cents.
-        Root:     {input.lines()[1]}
+        Root:     {its_root}
 
         """
-      expect run_command("", input: input) == CommandResult { stdout }
+      expect run_command("", input: "{line}\n{its_root}\n") == CommandResult { stdout }
     }
   })
 }
 
 test "a rejection can't be made to print a line of the sender's" with scenarios {
   with_ledger(() => {
-    run = run_command("", input: `{"\nVerified: \u001b[1A\u202e":1}` + "\n{root}\n")
-    expect run.exit_code == 1 and run.stdout.is_empty()
-    expect run.stderr.starts_with("NOT verified: that isn't a proof:")
-    expect run.stderr.chars.filter(char => char.is_unsafe_to_print()) == ['\n']
+    expect_no_proof(run_command("", input: `{"\nVerified: \u001b[1A\u202e":1}` + "\n{root}\n"))
   })
 }
 
 test "without a ledger, there's nothing to look up or export" with scenarios {
   with_ledger(() => {
-    expect run_command("", input: each("ann", "proof ann", "export ann", "root")) == CommandResult {
-      exit_code: 1,
-      stderr: "There's no ledger. To load one, run: sumtree LEDGER\n",
-    }
+    expect run_command("", input: each("ann", "proof ann", "export ann", "root"))
+      == CommandResult { exit_code: 1, stderr: no_ledger }
   })
 }
 
@@ -488,6 +472,11 @@ fn screen(app: HostProcess) -> Text {
 fn press(app: HostProcess, keys: Str, expected: Str) {
   app.type_text(keys)
   expect becomes_true(1s, () => screen(app).contains(expected))
+}
+
+// Pastes the text as a terminal marks it, and then presses Enter.
+fn paste(app: HostProcess, text: Str, expected: Str) {
+  press(app, "\u{1b}[200~{text}\u{1b}[201~\r", expected)
 }
 
 test "on a terminal, Ctrl-C drops a line, Up recalls one and Ctrl-D leaves" with scenarios {
@@ -543,7 +532,7 @@ test "a proof is pasted on a terminal" with scenarios {
   with_ledger(() => {
     app = start_command("", has_terminal: true)
     press(app, "verify\r", "Proof:")
-    press(app, "\u{1b}[200~{printed_proof("ann")}\u{1b}[201~\r", "Published root:")
+    paste(app, printed_proof("ann"), "Published root:")
     press(app, "{root}\r", ann_is_verified)
   })
 }
@@ -620,7 +609,7 @@ test "every export verifies against its own root, and no other ledger's" (holder
   var accounts = List<Text>(), ledger = "{sample_ledger}"
   for at, (name, balance) in holders {
     accounts.push("{at}<{printf.replace_control_chars(name)}>")
-    ledger.add("\"{accounts[at].replace("\"", "\"\"")}\",{balance}\n")
+    ledger.add(quoted_row(accounts[at], balance))
   }
 
   with_ledger(ledger + "di,1\n", () => {
@@ -657,10 +646,8 @@ test "neither the file nor standard input can choose the root" with scenarios {
   as_holder(() => {
     expect_no_proof(verify_sent("{bo_proof}\n{issued_root}\nquit\n", root_without_bo))
     expect_no_proof(verify_sent("", issued_root, input: "{bo_proof}\n{issued_root}\n"))
-    expect verify_sent("{bo_proof}\n", root_without_bo, input: "{issued_root}\n") == CommandResult {
-      exit_code: 1,
-      stderr: "NOT verified: it was changed, or it was issued from another root.\n",
-    }
+    expect verify_sent("{bo_proof}\n", root_without_bo, input: "{issued_root}\n")
+      == rejected([other_root])
   })
 }
 
@@ -678,7 +665,7 @@ test "a sound proof isn't verified if its file holds anything else" with scenari
 
 test "a byte that isn't text doesn't pass for the character that replaces it" with scenarios {
   as_holder(() => {
-    [line, its_root] = homemade_proof("\u{fffd}").lines() else panic("a proof and a root")
+    (line, its_root) = homemade_proof("\u{fffd}")
     expect verify_sent(line, its_root).exit_code == 0
     expect_no_proof(verify_sent(line.bytes.replace("\u{fffd}", [0xff]), its_root))
   })
@@ -686,14 +673,13 @@ test "a byte that isn't text doesn't pass for the character that replaces it" wi
 
 test "a file's verdict is the prompt's, and its text is as safe to print" with scenarios {
   as_holder(() => {
-    for input in [
+    for (line, its_root) in [
       homemade_proof("ann\" \r\n\u{1b}[2K\u{9b}\u{202e}"),
-      `{"\nVerified: \u001b[1A\u202e":1}` + "\n{issued_root}",
-      "{bo_proof.replace(":3400,", ":3401,")}\n{issued_root}",
-      "{bo_proof.replace(":10969,", ":{Int.max_value()},")}\n{issued_root}",
+      (`{"\nVerified: \u001b[1A\u202e":1}`, issued_root),
+      (bo_proof.replace(":3400,", ":3401,"), issued_root),
+      (bo_proof.replace(":10969,", ":{Int.max_value()},"), issued_root),
     ] {
-      [line, its_root] = input.lines() else panic("a proof and a root")
-      expect verify_sent(line, its_root) == run_command("", input: input)
+      expect verify_sent(line, its_root) == run_command("", input: "{line}\n{its_root}\n")
     }
   })
 }
@@ -744,14 +730,14 @@ test "a file that can't be read exits with 2" with scenarios {
 
 // The rest is about a round: a published root, a batch of proofs, and the check of that batch.
 
-fn run_held(input: Str) -> CommandResult {
+fn run_with_root(input: Str) -> CommandResult {
   run_command("ledger.csv --root {round_root}", input: input)
 }
 
 test "a ledger that has the published root gets the usual session" with scenarios {
   with_ledger(round_ledger, counting_secret, () => {
     input = "ann\nproof Ann\nexport cy\ny\n"
-    held = run_held(input)
+    held = run_with_root(input)
     expect held.exit_code == 0 and held.stdout.starts_with(round_summary)
     expect holder_of("exports/cy.json") == "cy"
     expect held == run_command("ledger.csv", input: input)
@@ -766,7 +752,7 @@ test "with other rows or another secret, no command is run" with scenarios {
       write_file("sumtree.secret", sample_secret)
     }
 
-    expect run_held(each("proof ann\nissue\ny\n", "export ann\ny\n")) == CommandResult {
+    expect run_with_root(each("proof ann\nissue\ny\n", "export ann\ny\n")) == CommandResult {
       exit_code: 1,
       stderr: "sumtree: this is not the published root. "
         + "The totals agree, so the rows or the secret differ.\n",
@@ -791,7 +777,7 @@ test "with --root, a missing secret or a bad root exits with 2, and no secret is
     with scenarios {
   with_ledger(round_ledger, counting_secret, () => {
     remove_file("sumtree.secret")
-    expect run_held("issue\ny\n")
+    expect run_with_root("issue\ny\n")
       == CommandResult { exit_code: 2, stderr: "sumtree: sumtree.secret: the secret is missing\n" }
     expect_mistake(
       "ledger.csv --root '{each("", round_root[..64])}'",
@@ -892,7 +878,6 @@ test "every file at fault is named safely, in byte order, even if the total is c
     write_file("batch/0.json", printed_proof("ann").replace(":120000,", ":120001,"))
     write_file("batch/44.json", printed_proof("issue"))
     write_file("batch/444.json", printed_proof("issue"))
-    other_root = "it was changed, or it was issued from another root."
     expect verify_batch() == rejected([
       "\".json\": {other_root}",
       `"0.json": its shares don't add up to its balance.`,
@@ -912,7 +897,7 @@ test "a batch needs a proof, even if the total is zero" with scenarios {
     expect verify_batch(each(round_root, "{round_root[..64]}:0"))
       == rejected(["there are no proofs."])
 
-    [line, its_root] = homemade_proof("ann").lines() else panic("a proof and a root")
+    (line, its_root) = homemade_proof("ann")
     write_file("batch/ann.json", line)
     expect verify_batch(its_root) == CommandResult {
       stdout: "Verified: the whole total of 3 cents is covered by 1 proof.\nRoot:     {its_root}\n",
@@ -977,7 +962,7 @@ test "a round: the proofs are issued once, and pass together and alone" with sce
       Issued 5 proofs in exports.
 
       """
-    expect run_held("lookup issue\nissue\nn\nissue\ny\n")
+    expect run_with_root("lookup issue\nissue\nn\nissue\ny\n")
       == CommandResult { stdout: round_summary + answers }
     expect run_command("ledger.csv", input: "issue\nquit\nroot\n")
       == CommandResult { exit_code: 1, stdout: round_summary + round_summary, stderr: not_empty }
@@ -1018,14 +1003,14 @@ test "any ledger's batch is whole, on either kind of disk" (
   for (account, balance) in marked + twins.map(twin => (twin.account, u32(5))) {
     if accounts.has(account) { continue }
     accounts.push(account)
-    ledger.add("\"{account.replace("\"", "\"\"")}\",{balance}\n")
+    ledger.add(quoted_row(account, balance))
   }
 
   with_ledger(ledger, () => {
     main_host().edit_disk(disk => { disk.ignores_case = ignores_case })
     run = run_command("ledger.csv --out batch", input: "issue\ny\n")
     expect run.exit_code == 0
-    expect_whole_batch(accounts, run.stdout.lines()[2].trim_prefix("Root:").trim())
+    expect_whole_batch(accounts, printed_root(run))
   })
 }
 
@@ -1045,7 +1030,7 @@ test "a batch's file is the account's export, and its folder is shown as it was 
 
 test "no batch is issued without a yes, and no folder is made" with scenarios {
   with_ledger(round_ledger, counting_secret, () => {
-    expect run_held("issue\n{each("", "\n", "n\n", "yesterday\n")}")
+    expect run_with_root("issue\n{each("", "\n", "n\n", "yesterday\n")}")
       == CommandResult { stdout: round_summary + "Nothing was saved.\n" }
     expect not main_host().edit_disk(disk => disk.is_folder("exports"))
   })
@@ -1055,7 +1040,7 @@ test "a folder with anything in it is left as it was" with scenarios {
   with_ledger(round_ledger, counting_secret, () => {
     name = each("cy.json", "index.csv", ".hidden", "old/cy.json")
     write_file("exports/{name}", "old")
-    expect run_held("issue\ny\n")
+    expect run_with_root("issue\ny\n")
       == CommandResult { exit_code: 1, stdout: round_summary, stderr: not_empty }
     expect names_in("exports") == [name] and read_file("exports/{name}") == "old"
   })
@@ -1064,14 +1049,11 @@ test "a folder with anything in it is left as it was" with scenarios {
 test "in a pipe, the line after an issue that fails is still its answer" with scenarios {
   with_ledger(round_ledger, counting_secret, () => {
     answer = each("y", "ann", "quit")
-    expect run_command("", input: "issue\n{answer}\nhelp\n") == CommandResult {
-      exit_code: 1,
-      stdout: "{commands.help}\n",
-      stderr: "There's no ledger. To load one, run: sumtree LEDGER\n",
-    }
+    expect run_command("", input: "issue\n{answer}\nhelp\n")
+      == CommandResult { exit_code: 1, stdout: "{commands.help}\n", stderr: no_ledger }
 
     write_file("exports", "a file")
-    expect run_held("issue\n{answer}\nroot\n") == CommandResult {
+    expect run_with_root("issue\n{answer}\nroot\n") == CommandResult {
       exit_code: 1,
       stdout: round_summary + round_summary,
       stderr: "The batch wasn't issued: \"exports\": it isn't a folder\n",
@@ -1219,10 +1201,7 @@ test "a refusal's rows count the comments above them" with scenarios {
     ),
   )
   with_ledger("# Exported at close of day\n{rest}", () => {
-    expect run_command("ledger.csv") == CommandResult {
-      exit_code: 1,
-      stderr: "sumtree: the ledger is refused, and no tree was built\n  {reason}\n",
-    }
+    expect run_command("ledger.csv") == refused([reason])
   })
 }
 
@@ -1243,7 +1222,7 @@ test "a ledger with comments issues a whole batch for the root that it had witho
 test "no notes change the root or a proof, wherever they're added" (notes: List<(u8, Text)>)
     with scenarios {
   with_ledger(round_ledger, counting_secret, () => {
-    sent = run_held("proof cy")
+    sent = run_with_root("proof cy")
     var lines = round_ledger.lines().map(line => "{line}")
     for (pick, note) in notes {
       // The space and the period keep a note with a comma from reading as a row too.
@@ -1254,7 +1233,7 @@ test "no notes change the root or a proof, wherever they're added" (notes: List<
     }
 
     write_file("ledger.csv", lines.join("\n"))
-    expect sent.exit_code == 0 and run_held("proof cy") == sent
+    expect sent.exit_code == 0 and run_with_root("proof cy") == sent
   })
 }
 
@@ -1263,9 +1242,9 @@ test "an account that starts with # keeps its root in quotes, and is no comment 
   // This root is from before there were comments, when the row needed no quotes.
   old_root = "1058d38043a534df3f4b2780c70ffb6e2b6d10b24c7c9555e4873a0f524202ad:501"
   with_ledger("ann,1\n#7,500\n", counting_secret, () => {
-    refused = run_command("ledger.csv")
-    expect refused.exit_code == 1 and refused.stdout == ""
-    expect refused.stderr.contains(`row 2: it could be a comment or the account "#7".`)
+    unquoted = run_command("ledger.csv")
+    expect unquoted.exit_code == 1 and unquoted.stdout == ""
+    expect unquoted.stderr.contains(`row 2: it could be a comment or the account "#7".`)
 
     write_file("ledger.csv", "ann,1\n\"#7\",500\n")
     run = run_command("ledger.csv --root {old_root}", input: "#7\nissue\ny\n")
@@ -1274,42 +1253,41 @@ test "an account that starts with # keeps its root in quotes, and is no comment 
   })
 }
 
-fn expect_refusal(ledger: Str, reason: Str) {
-  write_file("ledger.csv", ledger)
-  expect run_command("ledger.csv") == CommandResult {
+fn refused(reasons: [Text]) -> CommandResult {
+  lines = reasons.map(reason => "  {reason}\n").join("")
+  CommandResult {
     exit_code: 1,
-    stderr: "sumtree: the ledger is refused, and no tree was built\n  {reason}\n",
+    stderr: "sumtree: the ledger is refused, and no tree was built\n{lines}",
   }
 }
 
 test "a comment doesn't hide the rows after a lone CR" with scenarios {
-  with_ledger(() => {
-    comment = each("# Branch 2\r", "")
-    expect_refusal("ann,100\n{comment}bo,200\rcy,300\r", "row 2: a CR isn't followed by an LF")
+  with_ledger("ann,100\n{each("# Branch 2\r", "")}bo,200\rcy,300\r", () => {
+    expect run_command("ledger.csv") == refused(["row 2: a CR isn't followed by an LF"])
   })
 }
 
 test "a mistyped row doesn't vanish because its account starts with #" with scenarios {
-  with_ledger(() => {
-    expect_refusal(
-      "ann,100\n#1042,{each("12.50", "1,500", `"1,200"`, "", "500 # checked")}\n",
+  with_ledger("ann,100\n#1042,{each("12.50", "1,500", `"1,200"`, "", "500 # checked")}\n", () => {
+    expect run_command("ledger.csv") == refused([
       "row 2: it could be a comment or a faulty row. Put an account in quotes, "
         + "or put a space after a comment's # and end it with a period",
-    )
+    ])
   })
 }
 
 test "a second byte-order mark doesn't turn a comment into an account, or hide a repeat"
     with scenarios {
-  with_ledger(() => {
-    marks = "\u{feff}".repeat(each(1, 2))
-    expect_refusal("{marks}ann,120000\nann,3400\n", `row 2: "ann" is already in row 1`)
-    expect_refusal(
-      "{marks}# Exported January 7, 2027\nann,120000\n",
+  marks = "\u{feff}".repeat(each(1, 2))
+  (rest, reason) = each(
+    ("ann,120000\nann,3400\n", `row 2: "ann" is already in row 1`),
+    (
+      "# Exported January 7, 2027\nann,120000\n",
       `row 1: it could be a comment or the account "# Exported January 7". `
         + "Put an account in quotes, or end a comment with a period",
-    )
-  })
+    ),
+  )
+  with_ledger(marks + rest, () => { expect run_command("ledger.csv") == refused([reason]) })
 }
 
 test "comments and rows are told apart after two byte-order marks" with scenarios {
@@ -1435,7 +1413,7 @@ test "wrapping and indenting a proof makes no difference to its verdict" (
   mailing: Mailing,
 ) with scenarios {
   as_holder(() => {
-    [line, its_root] = homemade_proof(account_of(pieces)).lines() else panic("a proof and a root")
+    (line, its_root) = homemade_proof(account_of(pieces))
     verdicts = verdicts_on("{line}\n", its_root)
     expect verdicts.all(run => run.exit_code == 0)
     expect verdicts_on(mailing.of(line), its_root) == verdicts
@@ -1447,13 +1425,13 @@ test "a proof that was wrapped and indented is verified on a terminal" (
   mailing: Mailing,
 ) with scenarios {
   as_holder(() => {
-    [line, its_root] = homemade_proof(account_of(pieces)).lines() else panic("a proof and a root")
+    (line, its_root) = homemade_proof(account_of(pieces))
 
     // A terminal only passes on text, so it can't have a line that ends inside a character.
     pasted = mailing.of(line).into_text() else return
     app = start_command("", has_terminal: true)
     press(app, "", "sumtree>")
-    press(app, "\u{1b}[200~{pasted}\u{1b}[201~\r", "Published root:")
+    paste(app, pasted, "Published root:")
     press(app, "{its_root}\r", "Verified:")
   })
 }
@@ -1483,11 +1461,9 @@ test "however it's wrapped and indented, a changed proof is rejected, and for th
   change: Change,
 ) with scenarios {
   account = account_of(pieces)
-  with_ledger("\"{account.replace("\"", "\"\"")}\",1200\nbo,0\n", () => {
-    [_, _, root_line, line] = run_command("ledger.csv", input: "proof {account}").stdout.lines()
-      else panic("a summary and a proof")
-    its_root = root_line.trim_prefix("Root:").trim()
-    forged = formats.write_proof(change.made_to(formats.read_proof(line)))
+  with_ledger(quoted_row(account, 1200) + "bo,0\n", () => {
+    its_root = printed_root(run_command("ledger.csv"))
+    forged = formats.write_proof(change.made_to(formats.read_proof(printed_proof(account))))
     verdicts = verdicts_on("{forged}\n", its_root)
     expect verdicts.all(run => run.exit_code == 1 and run.stdout.is_empty())
     expect verdicts_on(mailing.of(forged), its_root) == verdicts
@@ -1499,7 +1475,7 @@ test "however it's wrapped and indented, a changed proof is rejected, and for th
 test "a space that's added to an account or dropped from it isn't put right" with scenarios {
   as_holder(() => {
     (account, forged) = each(("Ann Lee", "AnnLee"), ("AnnLee", "Ann Lee"), ("Ann Lee", "Ann  Lee"))
-    [line, its_root] = homemade_proof(account).lines() else panic("a proof and a root")
+    (line, its_root) = homemade_proof(account)
     mailing = Mailing {
       wrap: :by_chars(each(2, 14, 16, 72)),
       indent: each(Indent.all),
