@@ -12,29 +12,14 @@ import server/scenarios {
 }
 import ./commands
 import ./formats
-import ./inclusion { Proof, Share }
-import ./node
-
-const sample_ledger = "account,balance\nann,1200\nbo,0\nCy & Co/EU,98765\n"
-const sample_secret = "00112233445566778899aabbccddeeff00112233445566778899aabbccddeeff\n"
-
-// Worked out apart from this program. If it changes, published roots can't be had again.
-const root = "316c3c43189d3945138d5080a75c7f29f61537ba5bd479a32bacd699155f0e46:99965"
-const summary = "Accounts: 3\nTotal:    99,965 cents\nRoot:     {root}\n"
-
-// The ledgers below have their roots with this secret.
-const counting_secret = "000102030405060708090a0b0c0d0e0f101112131415161718191a1b1c1d1e1f\n"
-
-const plain_ledger = "ann,120000\nbo,3400\ncy,9876500\n"
-const plain_root = "17fba08351a6acd852b8bf4f07a4b7507b71dc35eb9f308bd9160c8487b453b2:9999900"
-const plain_summary = "Accounts: 3\nTotal:    9,999,900 cents\nRoot:     {plain_root}\n"
-
-const round_ledger = "account,balance\nann,120000\nAnn,5\n\"Bo, Inc.\",3400\nissue,0\ncy,9876500\n"
-const round_root = "71d37bc1d071a29f22a44235e7edbd64c6d553f4911bdd14a2e7e2e67f5a9685:9999905"
-const round_summary = "Accounts: 5\nTotal:    9,999,905 cents\nRoot:     {round_root}\n"
-
-const names_ledger = "Ann Lee,120000\nbo,3400\nCy van Dam,9876500\n"
-const names_root = "d720f15326dcd864e77ea3068e258cfded4da7b9a9df6d31bb3daa746acdd6e8:9999900"
+import ./inclusion { Proof }
+import ./scenes/samples {
+  Holders, Twin, Twins, ann_is_verified, ann_proof, bo_is_verified, bo_proof, counting_secret,
+  cy_is_verified, cy_proof, homemade_proof, issued_root, names_ledger, names_root, plain_ledger,
+  plain_root, plain_summary, quoted_row, root_without_bo, round_accounts, round_is_verified,
+  round_ledger, round_root, round_summary, sample_ledger, sample_root, sample_secret,
+  sample_summary,
+}
 
 // Plays the scene on an auditor's machine, which has ledger.csv and sumtree.secret.
 fn with_ledger(ledger: Str = sample_ledger, secret: Str = sample_secret, scene: fn()) {
@@ -48,7 +33,7 @@ fn with_ledger(ledger: Str = sample_ledger, secret: Str = sample_secret, scene: 
 
 test "a sound ledger is summed up, with its root" with scenarios {
   with_ledger(() => {
-    expect run_command("ledger.csv") == CommandResult { stdout: summary }
+    expect run_command("ledger.csv") == CommandResult { stdout: sample_summary }
   })
 }
 
@@ -56,7 +41,7 @@ test "a new secret gives a new root, which later sessions get again" with scenar
   with_ledger(() => {
     first = run_command("ledger.csv --secret new")
     expect first.stderr.starts_with("Made a new secret in new.")
-    expect first.stdout != summary
+    expect first.stdout != sample_summary
     expect run_command("ledger.csv --secret new") == CommandResult { stdout: first.stdout }
   })
 }
@@ -113,7 +98,7 @@ test "accounts are looked up by their identifiers, until quit" with scenarios {
 
       """
     expect run_command("ledger.csv", input: "ann\n\nlookup Cy & Co/EU\r\nroot\nquit\nbo\n")
-      == CommandResult { stdout: summary + answers + summary }
+      == CommandResult { stdout: sample_summary + answers + sample_summary }
   })
 }
 
@@ -121,7 +106,7 @@ test "the session goes on after an unknown account, and exits with 1" with scena
   with_ledger(() => {
     expect run_command("ledger.csv", input: "Ann\nbo") == CommandResult {
       exit_code: 1,
-      stdout: summary + "\"bo\" has 0 cents, in row 3.\n",
+      stdout: sample_summary + "\"bo\" has 0 cents, in row 3.\n",
       stderr: "There's no account \"Ann\". Type help for the commands.\n",
     }
   })
@@ -129,8 +114,6 @@ test "the session goes on after an unknown account, and exits with 1" with scena
 
 // The root in the summary that starts a session.
 fn printed_root(run: CommandResult) -> Text { run.stdout.lines()[2].trim_prefix("Root:").trim() }
-
-fn quoted_row(account: Str, cents: Int) -> Text { "\"{account.replace("\"", "\"\"")}\",{cents}\n" }
 
 const no_ledger = "There's no ledger. To load one, run: sumtree LEDGER\n"
 
@@ -143,7 +126,7 @@ test "an export holds the account's proof" with scenarios {
   with_ledger(() => {
     expect printed_proof("ann").starts_with(`{"account":"ann","balance":1200,`)
     expect run_command("ledger.csv", input: "export ann\nYes\n")
-      == CommandResult { stdout: summary + "Saved exports/ann.json.\n" }
+      == CommandResult { stdout: sample_summary + "Saved exports/ann.json.\n" }
     expect read_file("exports/ann.json") == printed_proof("ann")
 
     _ = run_command("ledger.csv --out q1", input: "export Cy & Co/EU\ny\n")
@@ -157,7 +140,7 @@ test "nothing is saved or replaced without a yes" with scenarios {
     write_file("exports/bo.json", "old")
     for account in ["ann", "bo"] {
       expect run_command("ledger.csv", input: "export {account}\n{answer}")
-        == CommandResult { stdout: summary + "Nothing was saved.\n" }
+        == CommandResult { stdout: sample_summary + "Nothing was saved.\n" }
     }
 
     expect read_file("exports/ann.json") is none
@@ -177,20 +160,8 @@ test "on a disk that ignores case, one holder's export doesn't replace another's
   })
 }
 
-// Accounts whose files could be taken for each other.
-table Twin     | account: Text {
-  lower        | "zoë"
-  capital      | "Zoë"
-  decomposed   | "zoe\u{308}"
-  encoded      | "zo%C3%AB"
-  long         | "{"z".repeat(300)}o"
-  long_capital | "{"z".repeat(300)}O"
-}
-
-type Exports = List<Twin> where it.size <= 6
-
 test "whatever is exported after it, a saved file stays its own holder's" (
-  order: Exports,
+  order: Twins,
   ignores_case: Bool,
 ) with scenarios {
   with_ledger(Twin.all.map(twin => "{twin.account},5").join("\n"), () => {
@@ -219,13 +190,13 @@ test "in a pipe, the line after an export that can't be made is still its answer
     answer = each("y", "ann", "quit")
     expect run_command("ledger.csv", input: "export nobody\n{answer}\nroot\n") == CommandResult {
       exit_code: 1,
-      stdout: summary + summary,
+      stdout: sample_summary + sample_summary,
       stderr: "There's no account \"nobody\". Type help for the commands.\n",
     }
 
     expect run_command("ledger.csv", input: "export\n{answer}\nroot\n") == CommandResult {
       exit_code: 1,
-      stdout: summary + summary,
+      stdout: sample_summary + sample_summary,
       stderr: "That command needs an account after it.\n",
     }
 
@@ -236,7 +207,7 @@ test "in a pipe, the line after an export that can't be made is still its answer
     main_host().edit_disk(disk => { disk.denied = ["exports/ann.json"] })
     expect run_command("ledger.csv", input: "export ann\n{answer}\nroot\n") == CommandResult {
       exit_code: 1,
-      stdout: summary + summary,
+      stdout: sample_summary + sample_summary,
       stderr: "The export failed: \"exports/ann.json\": access is denied\n",
     }
   })
@@ -255,22 +226,17 @@ test "a failed export is reported, and the session goes on" with scenarios {
   with_ledger(() => {
     write_file("exports", "a file")
     run = run_command("ledger.csv", input: "export ann\ny\nroot\n")
-    expect run.exit_code == 1 and run.stdout == summary + summary
+    expect run.exit_code == 1 and run.stdout == sample_summary + sample_summary
     expect run.stderr.starts_with("The export failed:")
   })
 }
-
-const ann_is_verified = """
-  Verified: "ann" is counted with 1,200 cents, in a total of 99,965 cents.
-  Root:     {root}
-
-  """
 
 test "a holder verifies a proof without the ledger, however it's pasted" with scenarios {
   with_ledger(() => {
     line = printed_proof("ann")
     for pasted in ["verify\n{line}", "verify {line}", line, "{json.pretty(line.trim())}\n"] {
-      expect run_command("", input: "{pasted}{root}\n") == CommandResult { stdout: ann_is_verified }
+      expect run_command("", input: "{pasted}{sample_root}\n")
+        == CommandResult { stdout: ann_is_verified }
     }
   })
 }
@@ -289,7 +255,8 @@ fn wrapped(text: Str, width: Size) -> Text {
 test "a proof that was wrapped on its way is verified" with scenarios {
   with_ledger(() => {
     pasted = wrapped(printed_proof("ann").trim(), 72)
-    expect run_command("", input: "{pasted}\n{root}\n") == CommandResult { stdout: ann_is_verified }
+    expect run_command("", input: "{pasted}\n{sample_root}\n")
+      == CommandResult { stdout: ann_is_verified }
   })
 }
 
@@ -321,8 +288,8 @@ test "the root that's typed counts, and Enter stands for the ledger's own" with 
   with_ledger(() => {
     line = printed_proof("ann")
     expect run_command("ledger.csv", input: "{line}\n")
-      == CommandResult { stdout: summary + ann_is_verified }
-    expect run_command("ledger.csv", input: "{line}{root}0\n").exit_code == 1
+      == CommandResult { stdout: sample_summary + ann_is_verified }
+    expect run_command("ledger.csv", input: "{line}{sample_root}0\n").exit_code == 1
   })
 }
 
@@ -334,14 +301,14 @@ test "a proof that isn't verified says why, and exits with 1" with scenarios {
     var huge = formats.read_proof(line)
     huge.right.path[0].node.sum = Int.max_value()
     for (input, reason) in [
-      (line.replace(`"ann"`, `"bo"`) + root, other_root),
-      (line + root.replace(":99965", ":99964"), other_root),
-      (line.replace(":1200,", ":1201,") + root, "its shares don't add up to its balance."),
+      (line.replace(`"ann"`, `"bo"`) + sample_root, other_root),
+      (line + sample_root.replace(":99965", ":99964"), other_root),
+      (line.replace(":1200,", ":1201,") + sample_root, "its shares don't add up to its balance."),
       (
-        line.replace(":1200,", ":-1200,") + root,
+        line.replace(":1200,", ":-1200,") + sample_root,
         `that isn't a proof: "balance": must be 0 to 9223372036854775807`,
       ),
-      ("{formats.write_proof(huge)}\n{root}", "its sums are too large."),
+      ("{formats.write_proof(huge)}\n{sample_root}", "its sums are too large."),
       ("{line}\n", "a root is 64 hex digits, a colon and the total in cents."),
       (line, "a proof and a root are needed."),
     ] {
@@ -355,7 +322,7 @@ test "a blank line ends an unfinished proof, and the session goes on" with scena
     line = printed_proof("ann")
     pasted = json.pretty(line.trim()).lines()
     start = pasted[..each(1, 3, pasted.size - 1)].join("\n")
-    run = run_command("", input: "{start}\n{each("", " \t")}\n{root}\n{line}{root}\n")
+    run = run_command("", input: "{start}\n{each("", " \t")}\n{sample_root}\n{line}{sample_root}\n")
     expect run.exit_code == 1 and run.stdout == ann_is_verified
     expect run.stderr.starts_with("NOT verified: that isn't a proof:")
     expect run.stderr.lines().size == 1
@@ -365,7 +332,7 @@ test "a blank line ends an unfinished proof, and the session goes on" with scena
 test "a proof that's cut short doesn't swallow its root, or the proof after it" with scenarios {
   with_ledger(() => {
     cut = printed_proof("bo").first_bytes(each(0, 100))
-    input = "verify {cut}\n{root}\nverify {printed_proof("ann")}{root}\n"
+    input = "verify {cut}\n{sample_root}\nverify {printed_proof("ann")}{sample_root}\n"
     expect run_command("", input: input) == CommandResult {
       exit_code: 1,
       stdout: ann_is_verified,
@@ -377,7 +344,7 @@ test "a proof that's cut short doesn't swallow its root, or the proof after it" 
 test "a mistake in the middle of a proof is blamed on it, and the rest isn't run" with scenarios {
   with_ledger(() => {
     pasted = json.pretty(printed_proof("ann").trim()).replace(" 1200,", " 1,200,")
-    expect_no_proof(run_command("", input: "{pasted}\n{root}\n"))
+    expect_no_proof(run_command("", input: "{pasted}\n{sample_root}\n"))
   })
 }
 
@@ -409,24 +376,13 @@ test "however a proof is damaged, it fails, and the one after its root is verifi
   with_ledger(() => {
     line = printed_proof("bo")
     first = damaged(if is_pretty { json.pretty(line.trim()) } else { line.trim() }, damage, pick)
-    run = run_command("", input: "verify {first}\n{root}\nverify {printed_proof("ann")}{root}\n")
+    run = run_command(
+      "",
+      input: "verify {first}\n{sample_root}\nverify {printed_proof("ann")}{sample_root}\n",
+    )
     expect run.exit_code == 1 and run.stdout == ann_is_verified
     expect run.stderr.starts_with("NOT verified:")
   })
-}
-
-// A proof for 3 cents and its root, as anyone could make them for any account.
-fn homemade_proof(account: Str) -> (Text, Text) {
-  salt: node.Hash = [0; 32]
-  made = Proof {
-    account,
-    balance: 3,
-    left: Share { cents: 1, salt, path: [] },
-    right: Share { cents: 2, salt, path: [] },
-  }
-
-  top = node.parent(node.leaf(account, 1, salt), node.leaf(account, 2, salt)) else panic("3 fits")
-  (formats.write_proof(made), formats.write_root(top))
 }
 
 test "a sender's account can't pass for the rest of the line, or steer the terminal"
@@ -451,7 +407,9 @@ test "a sender's account can't pass for the rest of the line, or steer the termi
 
 test "a rejection can't be made to print a line of the sender's" with scenarios {
   with_ledger(() => {
-    expect_no_proof(run_command("", input: `{"\nVerified: \u001b[1A\u202e":1}` + "\n{root}\n"))
+    expect_no_proof(
+      run_command("", input: `{"\nVerified: \u001b[1A\u202e":1}` + "\n{sample_root}\n")
+    )
   })
 }
 
@@ -533,52 +491,11 @@ test "a proof is pasted on a terminal" with scenarios {
     app = start_command("", has_terminal: true)
     press(app, "verify\r", "Proof:")
     paste(app, printed_proof("ann"), "Published root:")
-    press(app, "{root}\r", ann_is_verified)
+    press(app, "{sample_root}\r", ann_is_verified)
   })
 }
 
-// This part is about --verify and --root. These proofs were all issued from `issued_root`.
-const issued_root = "30c10091f14b18be989e175068639b2688af0e6f6275c79a17b9367ffb7660b2:9999900"
-const root_without_bo = "e7062d0d77896b733d9052c485cc49dbc2566a9f0e1020566b02a0d7b401bc3a:9996500"
-
-const ann_proof =
-  `{"account":"ann","balance":120000,"left":{"cents":109031,"salt":"3OGBKdueRrC15twEPUG8AcK`
-    + `WGLlLh+WNvSzuT4JtKyU=","path":[{"side":"right","node":{"sum":2353248,"hash":"GVYJ0xBEd3+`
-    + `Vts3bPAaLhQtKKjgkWu5tDiESxTrUmzQ="}},{"side":"left","node":{"sum":2770,"hash":"A68WvwlVs`
-    + `vC6sVg76FXlp+jUHNXTbUJHWgJpFkzL1Vk="}}]},"right":{"cents":10969,"salt":"Y5srmYfPLOgd8QM9`
-    + `JsAxcjUPwxB53Ww1mBYeWoCYcQs=","path":[{"side":"right","node":{"sum":630,"hash":"2eDjIJyh`
-    + `OfyF6nO90rTbiFkfa5FDeZ2YJpZz8wouIA4="}},{"side":"left","node":{"sum":7523252,"hash":"msy`
-    + `W3C22+UCAYQGAr5zj1Ofe0Ifgg9y4ovj/pHeOl8I="}}]}}`
-
-const bo_proof =
-  `{"account":"bo","balance":3400,"left":{"cents":2770,"salt":"oqtqzXzV79IVJEf84a2aZwgO7kZU`
-    + `SECOZ2NR11okdVM=","path":[{"side":"right","node":{"sum":2462279,"hash":"AzFoWsBO04pqsAd+`
-    + `o+L0oCu3MgukDKzoier18ABNtoo="}}]},"right":{"cents":630,"salt":"Tt5ltYAwpGlqE79QniPhPqT/t`
-    + `PhX3li5VFlN2QCqVmI=","path":[{"side":"left","node":{"sum":10969,"hash":"yB3W3L+d5andPNSg`
-    + `i6yYbyfUBSJ75vuKfDaixVlB3fI="}},{"side":"left","node":{"sum":7523252,"hash":"msyW3C22+UC`
-    + `AYQGAr5zj1Ofe0Ifgg9y4ovj/pHeOl8I="}}]}}`
-
-const cy_proof =
-  `{"account":"Cy & Co","balance":9876500,"left":{"cents":2353248,"salt":"yh1ePwtQYAU3ubYrD`
-    + `WHEPaHIySvlNlPozEJwqbOH67k=","path":[{"side":"left","node":{"sum":109031,"hash":"DEUnkAP`
-    + `AmT+2bzZ4n6Pq/bpOUEXsN0Y/UcrTk6JcYSs="}},{"side":"left","node":{"sum":2770,"hash":"A68Wv`
-    + `wlVsvC6sVg76FXlp+jUHNXTbUJHWgJpFkzL1Vk="}}]},"right":{"cents":7523252,"salt":"n3JbnwceNN`
-    + `cHNpfuF6zs6yceYxZfV8zolNDI3fZk+v8=","path":[{"side":"right","node":{"sum":11599,"hash":"`
-    + `WeORTBRrLtIxgi95iy5FCR2xbU3rIyFQ5dmVx/Ley6c="}}]}}`
-
-const bo_is_verified = """
-  Verified: "bo" is counted with 3,400 cents, in a total of 9,999,900 cents.
-  Root:     {issued_root}
-
-  """
-
-const cy_is_verified = """
-  Verified: "Cy & Co" is counted with 9,876,500 cents, in a total of 9,999,900 cents.
-  Root:     {issued_root}
-
-  """
-
-// A holder has no ledger and no secret.
+// Plays the scene on a holder's machine, which has no ledger and no secret.
 fn as_holder(scene: fn()) { scenarios.run(main, autostart: false, scene) }
 
 fn verify_sent(contents: [u8], against: Str, input: Str = "") -> CommandResult {
@@ -601,8 +518,6 @@ test "a file is verified whatever is on standard input, and no secret is made" w
   })
 }
 
-type Holders = List<(Text, u32)> where it.size <= 4
-
 test "every export verifies against its own root, and no other ledger's" (holders: Holders)
     with scenarios {
   // The marks keep the accounts apart, and keep any spaces at their ends from being dropped.
@@ -621,7 +536,7 @@ test "every export verifies against its own root, and no other ledger's" (holder
       run = run_command("--verify {path} --root {root_line.trim_prefix("Root:")}")
       expect run.exit_code == 0 and run.stdout.ends_with("\n{root_line}\n")
       expect run.stdout.starts_with("Verified: {json.quote(account)} is counted")
-      expect run_command("--verify {path} --root {root}").exit_code == 1
+      expect run_command("--verify {path} --root {sample_root}").exit_code == 1
     }
   })
 }
@@ -728,8 +643,6 @@ test "a file that can't be read exits with 2" with scenarios {
   })
 }
 
-// The rest is about a round: a published root, a batch of proofs, and the check of that batch.
-
 fn run_with_root(input: Str) -> CommandResult {
   run_command("ledger.csv --root {round_root}", input: input)
 }
@@ -787,13 +700,6 @@ test "with --root, a missing secret or a bad root exits with 2, and no secret is
     expect read_file("sumtree.secret") is none
   })
 }
-
-const round_accounts: List<Text> = ["ann", "Ann", "Bo, Inc.", "issue", "cy"]
-const round_is_verified = """
-  Verified: the whole total of 9,999,905 cents is covered by 5 proofs.
-  Root:     {round_root}
-
-  """
 
 // Puts the round's proofs in batch/, as 1.json to 5.json.
 fn write_batch() {
@@ -995,7 +901,7 @@ fn expect_whole_batch(accounts: [Text], its_root: Str) {
 
 test "any ledger's batch is whole, on either kind of disk" (
   holders: Holders,
-  twins: Exports,
+  twins: Twins,
   ignores_case: Bool,
 ) with scenarios {
   var accounts: List<Text> = ["index.csv"], ledger = "index.csv,0\n"
@@ -1151,8 +1057,6 @@ test "a batch can be issued on a disk that has no locks" with scenarios {
   })
 }
 
-// The rest is about comments in a ledger.
-
 test "a lookup's row counts the comments above it" with scenarios {
   ledger = """
     # Exported 2027-01-07, before opening
@@ -1305,8 +1209,6 @@ test "comments and rows are told apart after two byte-order marks" with scenario
     expect run_command("ledger.csv", input: "lookup #1042\nann\n") == CommandResult { stdout }
   })
 }
-
-// The rest is about proofs that were wrapped and indented on their way.
 
 fn indented(text: Str, indent: Str) -> Text {
   text.lines().map(line => "{indent}{line}\n").join("")
@@ -1486,8 +1388,6 @@ test "a space that's added to an account or dropped from it isn't put right" wit
     expect verdicts.all(run => run.exit_code == 1 and run.stdout.is_empty())
   })
 }
-
-// The rest is about the files that an export mustn't replace.
 
 fn failed_export(reason: Str) -> Text {
   "The export failed: {reason}. Use --out for another folder.\n"
