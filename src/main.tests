@@ -5,14 +5,18 @@ import printf
 import sim
 import system
 import tasks
-import extra/tui
 import server/scenarios {
-  CommandResult, HostProcess, becomes_true, check_concurrent, main_host, read_file, read_file_bytes,
-  remove_file, run_command, start_command, write_file,
+  CommandResult, check_concurrent, main_host, read_file, read_file_bytes, remove_file, run_command,
+  start_command, write_file,
 }
 import ./commands
 import ./formats
 import ./inclusion { Proof }
+import ./scenes/helpers {
+  expect_mistake, expect_no_proof, holder_of, no_ledger, other_root, paste, press, printed_proof,
+  printed_root, rejected, run_with_root, verify_batch, verify_sent,
+}
+import ./scenes/mail { Indent, Mailing, indented, wrapped }
 import ./scenes/samples {
   Holders, Twin, Twins, ann_is_verified, ann_proof, bo_is_verified, bo_proof, counting_secret,
   cy_is_verified, cy_proof, homemade_proof, issued_root, names_ledger, names_root, plain_ledger,
@@ -112,16 +116,6 @@ test "the session goes on after an unknown account, and exits with 1" with scena
   })
 }
 
-// The root in the summary that starts a session.
-fn printed_root(run: CommandResult) -> Text { run.stdout.lines()[2].trim_prefix("Root:").trim() }
-
-const no_ledger = "There's no ledger. To load one, run: sumtree LEDGER\n"
-
-// The line that `proof` prints, with its line break.
-fn printed_proof(account: Str) -> Text {
-  run_command("ledger.csv", input: "proof {account}").stdout.lines()[3] + "\n"
-}
-
 test "an export holds the account's proof" with scenarios {
   with_ledger(() => {
     expect printed_proof("ann").starts_with(`{"account":"ann","balance":1200,`)
@@ -147,8 +141,6 @@ test "nothing is saved or replaced without a yes" with scenarios {
     expect read_file("exports/bo.json") == "old"
   })
 }
-
-fn holder_of(path: Str) -> Text? { formats.read_proof(try read_file(path)).account }
 
 test "on a disk that ignores case, one holder's export doesn't replace another's" with scenarios {
   with_ledger("Ann,5\nann,1200\n", () => {
@@ -241,17 +233,6 @@ test "a holder verifies a proof without the ledger, however it's pasted" with sc
   })
 }
 
-// Breaks the text into lines of this many characters, as a mail program or `fold` does.
-fn wrapped(text: Str, width: Size) -> Text {
-  var lines = ""
-  for at, char in text.char_list() {
-    if at > 0 and at % width == 0 { lines.add("\n") }
-    lines.push_char(char)
-  }
-
-  lines
-}
-
 test "a proof that was wrapped on its way is verified" with scenarios {
   with_ledger(() => {
     pasted = wrapped(printed_proof("ann").trim(), 72)
@@ -292,8 +273,6 @@ test "the root that's typed counts, and Enter stands for the ledger's own" with 
     expect run_command("ledger.csv", input: "{line}{sample_root}0\n").exit_code == 1
   })
 }
-
-const other_root = "it was changed, or it was issued from another root."
 
 test "a proof that isn't verified says why, and exits with 1" with scenarios {
   with_ledger(() => {
@@ -420,23 +399,6 @@ test "without a ledger, there's nothing to look up or export" with scenarios {
   })
 }
 
-fn screen(app: HostProcess) -> Text {
-  var pane = tui.Pane.new(120, 60, 0)
-  _ = pane.push(app.terminal_output().bytes)
-  pane.frame(0).text()
-}
-
-// Types the keys, and waits for the screen to show the text.
-fn press(app: HostProcess, keys: Str, expected: Str) {
-  app.type_text(keys)
-  expect becomes_true(1s, () => screen(app).contains(expected))
-}
-
-// Pastes the text as a terminal marks it, and then presses Enter.
-fn paste(app: HostProcess, text: Str, expected: Str) {
-  press(app, "\u{1b}[200~{text}\u{1b}[201~\r", expected)
-}
-
 test "on a terminal, Ctrl-C drops a line, Up recalls one and Ctrl-D leaves" with scenarios {
   with_ledger(() => {
     app = start_command("ledger.csv", has_terminal: true)
@@ -497,17 +459,6 @@ test "a proof is pasted on a terminal" with scenarios {
 
 // Plays the scene on a holder's machine, which has no ledger and no secret.
 fn as_holder(scene: fn()) { scenarios.run(main, autostart: false, scene) }
-
-fn verify_sent(contents: [u8], against: Str, input: Str = "") -> CommandResult {
-  write_file("sent.json", contents)
-  run_command("--verify sent.json --root '{against}'", input: input)
-}
-
-fn expect_no_proof(run: CommandResult) {
-  expect run.exit_code == 1 and run.stdout.is_empty()
-  expect run.stderr.starts_with("NOT verified: that isn't a proof:")
-  expect run.stderr.chars.filter(char => char.is_unsafe_to_print()) == ['\n']
-}
 
 test "a file is verified whatever is on standard input, and no secret is made" with scenarios {
   as_holder(() => {
@@ -599,11 +550,6 @@ test "a file's verdict is the prompt's, and its text is as safe to print" with s
   })
 }
 
-fn expect_mistake(arguments: Str, message: Str) {
-  expect run_command(arguments, input: "{issued_root}\n")
-    == CommandResult { exit_code: 2, stderr: "sumtree: {message} (see --help)\n" }
-}
-
 test "a mistake in the options exits with 2, whatever the file holds" with scenarios {
   with_ledger(() => {
     write_file("bo.json", each("{bo_proof}\n", "forged"))
@@ -641,10 +587,6 @@ test "a file that can't be read exits with 2" with scenarios {
         == CommandResult { exit_code: 2, stderr: "sumtree: \"{path}\": {reason}\n" }
     }
   })
-}
-
-fn run_with_root(input: Str) -> CommandResult {
-  run_command("ledger.csv --root {round_root}", input: input)
 }
 
 test "a ledger that has the published root gets the usual session" with scenarios {
@@ -704,14 +646,6 @@ test "with --root, a missing secret or a bad root exits with 2, and no secret is
 // Puts the round's proofs in batch/, as 1.json to 5.json.
 fn write_batch() {
   for at, account in round_accounts { write_file("batch/{at + 1}.json", printed_proof(account)) }
-}
-
-fn verify_batch(against: Str = round_root) -> CommandResult {
-  run_command("--verify-all batch --root {against}", input: "{round_root}\n")
-}
-
-fn rejected(reasons: [Text]) -> CommandResult {
-  CommandResult { exit_code: 1, stderr: reasons.map(reason => "NOT verified: {reason}\n").join("") }
 }
 
 test "a whole batch is verified, however its files were wrapped and whatever is beside them"
@@ -1210,10 +1144,6 @@ test "comments and rows are told apart after two byte-order marks" with scenario
   })
 }
 
-fn indented(text: Str, indent: Str) -> Text {
-  text.lines().map(line => "{indent}{line}\n").join("")
-}
-
 test "a proof is verified after fmt, or after fold and an indent" with scenarios {
   with_ledger(names_ledger, counting_secret, () => {
     line = printed_proof("Ann Lee")
@@ -1260,46 +1190,6 @@ table Piece       | text: Str {
 type Pieces = List<Piece> where it.size <= 12
 
 fn account_of(pieces: [Piece]) -> Text { "A{pieces.map(piece => "{piece.text}").join("")}e" }
-
-type Columns = Int where 1 <= it <= 80
-
-// The bits of `at_spaces` say which spaces get a break in their place.
-type Wrap = by_chars(Columns) | by_bytes(Columns) | at_spaces(u8) | at_every_space
-
-table Indent | text: Str {
-  flush      | ""
-  space      | " "
-  spaces     | "    "
-  tab        | "\t"
-  no_break   | "\u{a0} "
-}
-
-data Mailing { wrap: Wrap, indent: Indent, has_crlf: Bool }
-
-fn Wrap.lines_of(self, line: Str) -> List<List<u8>> {
-  match self {
-    :by_chars(width) => wrapped(line, width).bytes.split('\n').map(part => copy part)
-    :by_bytes(width) => line.bytes.chunks(width).map(part => copy part)
-    :at_every_space => Wrap.at_spaces(0xff).lines_of(line)
-    :at_spaces(bits) => {
-      var text = ""
-      for at, word in line.split(' ').list() {
-        if at > 0 {
-          text.add(if (Int(bits) >> ((at - 1) % 8)) % 2 == 1 { "\n" } else { " " })
-        }
-
-        text.add(word)
-      }
-
-      text.bytes.split('\n').map(part => copy part)
-    }
-  }
-}
-
-fn Mailing.of(self, line: Str) -> List<u8> {
-  end = if @has_crlf { "\r\n" } else { "\n" }
-  @wrap.lines_of(line.trim()).flat_map(part => concat([@indent.text, part, end]))
-}
 
 // Gives the text to --verify, to --verify-all, and to the prompt in each way that it can be piped.
 fn verdicts_on(sent: [u8], its_root: Str) -> List<CommandResult> {
