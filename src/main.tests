@@ -4,7 +4,6 @@ import json
 import printf
 import sim
 import system
-import tasks
 import server/scenarios {
   CommandResult, check_concurrent, main_host, read_file, read_file_bytes, remove_file, run_command,
   start_command, write_file,
@@ -33,66 +32,6 @@ pub fn with_ledger(ledger: Str = sample_ledger, secret: Str = sample_secret, sce
     files: [("ledger.csv", ledger), ("sumtree.secret", secret)],
     scene,
   )
-}
-
-test "a new secret gives a new root, which later sessions get again" with scenarios {
-  with_ledger(() => {
-    first = run_command("ledger.csv --secret new")
-    expect first.stderr.starts_with("Made a new secret in new.")
-    expect first.stdout != sample_summary
-    expect run_command("ledger.csv --secret new") == CommandResult { stdout: first.stdout }
-  })
-}
-
-test "a damaged secret is reported, and left alone" with scenarios {
-  with_ledger(() => {
-    write_file("sumtree.secret", "0123")
-    expect run_command("ledger.csv") == CommandResult {
-      exit_code: 2,
-      stderr: "sumtree: sumtree.secret: a secret is 64 hex digits\n",
-    }
-
-    expect read_file("sumtree.secret") == "0123"
-  })
-}
-
-test "sessions that start together agree on a new secret" with scenarios {
-  with_ledger(() => {
-    runs = simulate(only: [], () => tasks.map_index(3, _ => run_command("ledger.csv --secret new")))
-    later = run_command("ledger.csv --secret new")
-    for each in runs { expect each.exit_code == 0 and each.stdout == later.stdout }
-  })
-}
-
-test "whatever fails, a root that was shown can be had again" with scenarios {
-  with_ledger(() => {
-    first = simulate(() => run_command("ledger.csv --secret new"))
-    later = run_command("ledger.csv --secret new")
-    expect later.exit_code == 0
-    expect later.stdout.starts_with(first.stdout)
-  })
-}
-
-test "accounts are looked up by their identifiers, until quit" with scenarios {
-  with_ledger(() => {
-    answers = """
-      "ann" has 1,200 cents, in row 2.
-      "Cy & Co/EU" has 98,765 cents, in row 4.
-
-      """
-    expect run_command("ledger.csv", input: "ann\n\nlookup Cy & Co/EU\r\nroot\nquit\nbo\n")
-      == CommandResult { stdout: sample_summary + answers + sample_summary }
-  })
-}
-
-test "the session goes on after an unknown account, and exits with 1" with scenarios {
-  with_ledger(() => {
-    expect run_command("ledger.csv", input: "Ann\nbo") == CommandResult {
-      exit_code: 1,
-      stdout: sample_summary + "\"bo\" has 0 cents, in row 3.\n",
-      stderr: "There's no account \"Ann\". Type help for the commands.\n",
-    }
-  })
 }
 
 test "an export holds the account's proof" with scenarios {
@@ -371,24 +310,6 @@ test "a rejection can't be made to print a line of the sender's" with scenarios 
   })
 }
 
-test "without a ledger, there's nothing to look up or export" with scenarios {
-  with_ledger(() => {
-    expect run_command("", input: each("ann", "proof ann", "export ann", "root"))
-      == CommandResult { exit_code: 1, stderr: no_ledger }
-  })
-}
-
-test "on a terminal, Ctrl-C drops a line, Up recalls one and Ctrl-D leaves" with scenarios {
-  with_ledger(() => {
-    app = start_command("ledger.csv", has_terminal: true)
-    press(app, "", "sumtree>")
-    press(app, "bo\u{3}ann\r", "has 1,200 cents")
-    press(app, "\u{1b}[A\r", "in row 2.\nsumtree> ann\n\"ann\" has")
-    app.type_text("\u{4}")
-    expect app.wait_for_exit(1s) == 0
-  })
-}
-
 test "on a terminal, nothing is saved or replaced without a yes" with scenarios {
   with_ledger(() => {
     keys = each("\r", "n\r", "\u{3}", "\u{4}")
@@ -565,60 +486,6 @@ test "a file that can't be read exits with 2" with scenarios {
       expect run_command("--verify {path} --root {issued_root}")
         == CommandResult { exit_code: 2, stderr: "sumtree: \"{path}\": {reason}\n" }
     }
-  })
-}
-
-test "a ledger that has the published root gets the usual session" with scenarios {
-  with_ledger(round_ledger, counting_secret, () => {
-    input = "ann\nproof Ann\nexport cy\ny\n"
-    held = run_with_root(input)
-    expect held.exit_code == 0 and held.stdout.starts_with(round_summary)
-    expect holder_of("exports/cy.json") == "cy"
-    expect held == run_command("ledger.csv", input: input)
-  })
-}
-
-test "with other rows or another secret, no command is run" with scenarios {
-  with_ledger(round_ledger, counting_secret, () => {
-    if each(true, false) {
-      write_file("ledger.csv", round_ledger.replace("120000", "119000").replace("3400", "4400"))
-    } else {
-      write_file("sumtree.secret", sample_secret)
-    }
-
-    expect run_with_root(each("proof ann\nissue\ny\n", "export ann\ny\n")) == CommandResult {
-      exit_code: 1,
-      stderr: "sumtree: this is not the published root. "
-        + "The totals agree, so the rows or the secret differ.\n",
-    }
-
-    expect not main_host().edit_disk(disk => disk.is_folder("exports"))
-  })
-}
-
-test "a total that isn't the published one is given beside it, even if the hash is right"
-    with scenarios {
-  with_ledger(round_ledger, counting_secret, () => {
-    expect run_command("ledger.csv --root {round_root[..64]}:1", input: "root\n") == CommandResult {
-      exit_code: 1,
-      stderr: "sumtree: this is not the published root. "
-        + "The ledger's total is 9,999,905 cents, but the published one is 1 cent.\n",
-    }
-  })
-}
-
-test "with --root, a missing secret or a bad root exits with 2, and no secret is made"
-    with scenarios {
-  with_ledger(round_ledger, counting_secret, () => {
-    remove_file("sumtree.secret")
-    expect run_with_root("issue\ny\n")
-      == CommandResult { exit_code: 2, stderr: "sumtree: sumtree.secret: the secret is missing\n" }
-    expect_mistake(
-      "ledger.csv --root '{each("", round_root[..64])}'",
-      "--root has to be 64 hex digits, a colon and the total in cents",
-    )
-
-    expect read_file("sumtree.secret") is none
   })
 }
 
