@@ -1,21 +1,17 @@
 // These tests run the real main on a simulated machine.
-import system
-import server/scenarios {
-  CommandResult, main_host, read_file, remove_file, run_command, start_command, write_file,
-}
+import server/scenarios { CommandResult, read_file, run_command, start_command, write_file }
 import ./formats
 import ./inclusion { Proof }
 import ./scenes/helpers {
-  expect_mistake, expect_no_proof, other_root, paste, press, printed_proof, printed_root, rejected,
-  verify_batch, verify_sent,
+  expect_mistake, paste, press, printed_proof, printed_root, verify_batch, verify_sent,
 }
 import ./scenes/mail { Indent, Mailing, indented, wrapped }
 import ./scenes/samples {
-  ann_is_verified, ann_proof, bo_is_verified, bo_proof, counting_secret, cy_is_verified, cy_proof,
-  homemade_proof, issued_root, names_ledger, names_root, quoted_row, root_without_bo,
-  round_accounts, round_is_verified, round_ledger, round_root, sample_ledger, sample_root,
+  ann_is_verified, bo_proof, counting_secret, cy_is_verified, cy_proof, homemade_proof, issued_root,
+  names_ledger, names_root, quoted_row, round_ledger, round_root, sample_ledger, sample_root,
   sample_secret,
 }
+import ./scenes/sent_batches { write_batch }
 
 // Plays the scene on an auditor's machine, which has ledger.csv and sumtree.secret.
 pub fn with_ledger(ledger: Str = sample_ledger, secret: Str = sample_secret, scene: fn()) {
@@ -60,23 +56,7 @@ test "wherever a proof's lines are broken, it's verified as if they weren't" (
 }
 
 // Plays the scene on a holder's machine, which has no ledger and no secret.
-fn as_holder(scene: fn()) { scenarios.run(main, autostart: false, scene) }
-
-test "a file is verified whatever is on standard input, and no secret is made" with scenarios {
-  as_holder(() => {
-    input = each("", "verify\n{ann_proof}\n{issued_root}\n")
-    expect verify_sent("{bo_proof}\n", issued_root, input)
-      == CommandResult { stdout: bo_is_verified }
-    expect read_file("sumtree.secret") is none
-  })
-}
-
-test "--root is read as at the prompt" with scenarios {
-  as_holder(() => {
-    typed = each(issued_root.upper_ascii(), " {issued_root}\u{a0}\r\n")
-    expect verify_sent(bo_proof, typed) == CommandResult { stdout: bo_is_verified }
-  })
-}
+pub fn as_holder(scene: fn()) { scenarios.run(main, autostart: false, scene) }
 
 test "a file that came by mail is verified" with scenarios {
   as_holder(() => {
@@ -84,48 +64,6 @@ test "a file that came by mail is verified" with scenarios {
     write_file("mail/cy.txt", "\u{feff}{lines}\r\n\r\n")
     expect run_command("--root {issued_root} --verify mail/cy.txt")
       == CommandResult { stdout: cy_is_verified }
-  })
-}
-
-test "neither the file nor standard input can choose the root" with scenarios {
-  as_holder(() => {
-    expect_no_proof(verify_sent("{bo_proof}\n{issued_root}\nquit\n", root_without_bo))
-    expect_no_proof(verify_sent("", issued_root, input: "{bo_proof}\n{issued_root}\n"))
-    expect verify_sent("{bo_proof}\n", root_without_bo, input: "{issued_root}\n")
-      == rejected([other_root])
-  })
-}
-
-test "a sound proof isn't verified if its file holds anything else" with scenarios {
-  as_holder(() => {
-    for extra in [issued_root, "quit", "verify", ann_proof, bo_proof, "}", "\u{0}"] {
-      expect_no_proof(verify_sent("{bo_proof}\n{extra}\n", issued_root))
-      expect_no_proof(verify_sent("{bo_proof}\n\n{extra}", issued_root))
-      expect_no_proof(verify_sent("{extra}\n{bo_proof}\n", issued_root))
-    }
-
-    expect_no_proof(verify_sent(concat([bo_proof, "\n", [u8(0xff)]]), issued_root))
-  })
-}
-
-test "a byte that isn't text doesn't pass for the character that replaces it" with scenarios {
-  as_holder(() => {
-    (line, its_root) = homemade_proof("\u{fffd}")
-    expect verify_sent(line, its_root).exit_code == 0
-    expect_no_proof(verify_sent(line.bytes.replace("\u{fffd}", [0xff]), its_root))
-  })
-}
-
-test "a file's verdict is the prompt's, and its text is as safe to print" with scenarios {
-  as_holder(() => {
-    for (line, its_root) in [
-      homemade_proof("ann\" \r\n\u{1b}[2K\u{9b}\u{202e}"),
-      (`{"\nVerified: \u001b[1A\u202e":1}`, issued_root),
-      (bo_proof.replace(":3400,", ":3401,"), issued_root),
-      (bo_proof.replace(":10969,", ":{Int.max_value()},"), issued_root),
-    ] {
-      expect verify_sent(line, its_root) == run_command("", input: "{line}\n{its_root}\n")
-    }
   })
 }
 
@@ -153,123 +91,6 @@ test "a mistake in the options exits with 2, whatever the file holds" with scena
   })
 }
 
-test "a file that can't be read exits with 2" with scenarios {
-  as_holder(() => {
-    write_file("mail/bo.json", bo_proof)
-    main_host().edit_disk(disk => { disk.denied = ["mail/bo.json"] })
-    for (path, reason) in [
-      ("x", "no such file or folder"),
-      ("mail", "it's a folder"),
-      ("mail/bo.json", "access is denied"),
-    ] {
-      expect run_command("--verify {path} --root {issued_root}")
-        == CommandResult { exit_code: 2, stderr: "sumtree: \"{path}\": {reason}\n" }
-    }
-  })
-}
-
-// Puts the round's proofs in batch/, as 1.json to 5.json.
-fn write_batch() {
-  for at, account in round_accounts { write_file("batch/{at + 1}.json", printed_proof(account)) }
-}
-
-test "a whole batch is verified, however its files were wrapped and whatever is beside them"
-    with scenarios {
-  with_ledger(round_ledger, counting_secret, () => {
-    write_batch()
-    write_file("batch/3.json", "\u{feff}{wrapped(printed_proof("Bo, Inc."), 15)}")
-    for name in ["index.csv", "1.JSON", "1.json.txt", "json", "old/1.json", "old.json/1.json"] {
-      write_file("batch/{name}", "forged")
-    }
-
-    expect verify_batch() == CommandResult { stdout: round_is_verified }
-  })
-}
-
-test "a batch that lacks a proof falls short, unless its balance is zero" with scenarios {
-  with_ledger(round_ledger, counting_secret, () => {
-    write_batch()
-    remove_file("batch/4.json")
-    expect verify_batch()
-      == CommandResult { stdout: round_is_verified.replace("5 proofs", "4 proofs") }
-
-    write_batch()
-    remove_file("batch/3.json")
-    write_file("batch/3.txt", printed_proof("Bo, Inc."))
-    expect verify_batch() == rejected(["the proofs cover 9,996,505 of 9,999,905 cents."])
-  })
-}
-
-// In a ledger with this root, ann and bo both have 3,400 cents.
-const twins_root = "a54f0f4b94fa76594b9b2f7e70996f7c9e4932ec551fc3767dc4a5d2a2b35676:6900"
-
-const twins_ann_proof =
-  `{"account":"ann","balance":3400,"left":{"cents":2695,"salt":"Q8OMR3oBvBGWfv4jbqFpIFoAUXa`
-    + `jv+z57kBX+HddrUw=","path":[{"side":"right","node":{"sum":1220,"hash":"v+EgXwPJq1/wM6hPx8`
-    + `7x8E484sBr1+/ocR63dlqUzzs="}},{"side":"left","node":{"sum":96,"hash":"Uqvy9T1wyecaLgNe+h`
-    + `nhIqvPDLQ69i08JR5/CDDfXro="}}]},"right":{"cents":705,"salt":"3W4tu+fU/da9CSiaAXb0ANln8kl`
-    + `EaTR32hZJQUhZdqE=","path":[{"side":"left","node":{"sum":4,"hash":"P0nOJO8Ar1LYjiWJF6h82E`
-    + `yPh0oSYAkOCXz5IVazQIA="}},{"side":"left","node":{"sum":2180,"hash":"MnODNntuOBMv52AsUipb`
-    + `RfLpRzQXXm6oO8H2+tsPK/4="}}]}}`
-
-const twins_cy_proof =
-  `{"account":"cy","balance":100,"left":{"cents":96,"salt":"zvnSxBnucx3nF4TEZHjIEtWokZN4cww`
-    + `qxGB94Czfcq4=","path":[{"side":"right","node":{"sum":3915,"hash":"zFqunsKXGph8NG9aN5NsAx`
-    + `IXhsGTnUQcBm6xsVwgPkk="}}]},"right":{"cents":4,"salt":"xsSx317Y+8+TXSS/PyP76F9TEMKVzPmsB`
-    + `BYvusAVEvw=","path":[{"side":"right","node":{"sum":705,"hash":"urK6aqNdcYnHON5n+N+4FS95y`
-    + `6wsLg2hlIaKAG+cHMI="}},{"side":"left","node":{"sum":2180,"hash":"MnODNntuOBMv52AsUipbRfL`
-    + `pRzQXXm6oO8H2+tsPK/4="}}]}}`
-
-test "a copy of one proof can't stand in for another of the same balance" with scenarios {
-  as_holder(() => {
-    write_file("batch/ann.json", "{twins_ann_proof}\n")
-    write_file("batch/bo.json", "{twins_ann_proof}\n")
-    write_file("batch/cy.json", "{twins_cy_proof}\n")
-    expect verify_batch(twins_root) == rejected([
-      `"bo.json": it repeats the account "ann", from "ann.json".`,
-      "the proofs cover 3,500 of 6,900 cents.",
-    ])
-  })
-}
-
-test "every file at fault is named safely, in byte order, even if the total is covered"
-    with scenarios {
-  with_ledger(round_ledger, counting_secret, () => {
-    write_batch()
-    for name in ["é", system.decode_file_name([0x80]), "a\nVerified\u{202e}", "Z", ""] {
-      write_file("batch/{name}.json", bo_proof)
-    }
-
-    write_file("batch/0.json", printed_proof("ann").replace(":120000,", ":120001,"))
-    write_file("batch/44.json", printed_proof("issue"))
-    write_file("batch/444.json", printed_proof("issue"))
-    expect verify_batch() == rejected([
-      "\".json\": {other_root}",
-      `"0.json": its shares don't add up to its balance.`,
-      `"44.json": it repeats the account "issue", from "4.json".`,
-      `"444.json": it repeats the account "issue", from "4.json".`,
-      "\"Z.json\": {other_root}",
-      "\"a\\nVerified\u{fffd}.json\": {other_root}",
-      "\"\u{fffd}.json\": {other_root}",
-      "\"é.json\": {other_root}",
-    ])
-  })
-}
-
-test "a batch needs a proof, even if the total is zero" with scenarios {
-  as_holder(() => {
-    write_file("batch/index.csv", "account,file\n")
-    expect verify_batch(each(round_root, "{round_root[..64]}:0"))
-      == rejected(["there are no proofs."])
-
-    (line, its_root) = homemade_proof("ann")
-    write_file("batch/ann.json", line)
-    expect verify_batch(its_root) == CommandResult {
-      stdout: "Verified: the whole total of 3 cents is covered by 1 proof.\nRoot:     {its_root}\n",
-    }
-  })
-}
-
 test "a mistake beside --verify-all exits with 2" with scenarios {
   with_ledger(round_ledger, counting_secret, () => {
     write_batch()
@@ -284,22 +105,6 @@ test "a mistake beside --verify-all exits with 2" with scenarios {
     expect_mistake("{both} --secret new", "--verify-all can't be used with --secret")
     expect_mistake("{both} --out q1", "--verify-all can't be used with --out")
     expect_mistake("{both} --verify batch/1.json", "--verify can't be used with --verify-all")
-  })
-}
-
-test "a batch that can't be read exits with 2, and isn't judged" with scenarios {
-  with_ledger(round_ledger, counting_secret, () => {
-    write_batch()
-    write_file("batch/0.json", "forged")
-    main_host().edit_disk(disk => { disk.denied = ["batch/4.json"] })
-    for (folder, message) in [
-      ("x", `"x": no such file or folder`),
-      ("ledger.csv", `"ledger.csv": it isn't a folder`),
-      ("batch", `"batch/4.json": access is denied`),
-    ] {
-      expect run_command("--verify-all {folder} --root {round_root}")
-        == CommandResult { exit_code: 2, stderr: "sumtree: {message}\n" }
-    }
   })
 }
 
