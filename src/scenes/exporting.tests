@@ -6,11 +6,11 @@ import server/scenarios {
 }
 import ../commands
 import ../main { with_ledger }
-import ./helpers { holder_of, no_ledger, press, printed_proof }
+import ./helpers { holder_of, no_ledger, press, printed_proof, rejected, verify_sent }
 import ./mail { Mailing, wrapped }
 import ./samples {
-  Holders, Twin, Twins, counting_secret, plain_ledger, plain_root, plain_summary, quoted_row,
-  sample_ledger, sample_root, sample_summary,
+  Holders, Twin, Twins, cent_bo_proof, cent_ledger, cent_root, cent_summary, counting_secret,
+  plain_ledger, plain_root, plain_summary, quoted_row, sample_ledger, sample_root, sample_summary,
 }
 
 fn failed_export(reason: Str) -> Text {
@@ -49,6 +49,16 @@ test "every export verifies against its own root, and no other ledger's" (holder
       expect run.stdout.starts_with("Verified: {json.quote(account)} is counted")
       expect run_command("--verify {path} --root {sample_root}").exit_code == 1
     }
+  })
+}
+
+test "an export may follow a batch, and its path is shown without a needless dot" with scenarios {
+  with_ledger(cent_ledger, counting_secret, () => {
+    answers = "Issued 3 proofs in 2027/./q1.\nSaved 2027/q1/bo.json.\n"
+    expect run_command(
+      "ledger.csv --root {cent_root} --out 2027/./q1",
+      input: "issue\ny\nexport bo\ny\n",
+    ) == CommandResult { stdout: cent_summary + answers }
   })
 }
 
@@ -110,6 +120,21 @@ test "in a pipe, the line after an export that can't be made is still its answer
       stdout: sample_summary + sample_summary,
       stderr: "The export failed: \"exports/ann.json\": access is denied\n",
     }
+  })
+}
+
+test "in a pipe, each export takes one answer, whether it fails, is declined or is saved"
+    with scenarios {
+  with_ledger(cent_ledger, counting_secret, () => {
+    write_file("q1/bo.json", cent_bo_proof.replace(",", ",\n"))
+    input = "export nobody\nquit\nexport ann\nn\nexport bo\nYes\n"
+    expect run_command("ledger.csv --out q1", input: input) == CommandResult {
+      exit_code: 1,
+      stdout: cent_summary + "Nothing was saved.\nSaved q1/bo.json.\n",
+      stderr: "There's no account \"nobody\". Type help for the commands.\n",
+    }
+
+    expect read_file("q1/bo.json") == "{cent_bo_proof}\n"
   })
 }
 
@@ -195,6 +220,20 @@ test "by whatever name it was given, an export never replaces what the session w
   })
 }
 
+test "an export doesn't replace the ledger, and the line after its yes is a command again"
+    with scenarios {
+  with_ledger(cent_ledger, counting_secret, () => {
+    write_file("bo.json", cent_ledger)
+    expect run_command("bo.json --out .", input: "export bo\ny\nbo\n") == CommandResult {
+      exit_code: 1,
+      stdout: cent_summary + "\"bo\" has 3,400 cents, in row 3.\n",
+      stderr: failed_export("./bo.json is this session's ledger"),
+    }
+
+    expect read_file("bo.json") == cent_ledger
+  })
+}
+
 test "on a disk that ignores case, one holder's export doesn't replace another's" with scenarios {
   with_ledger("Ann,5\nann,1200\n", () => {
     main_host().edit_disk(disk => { disk.ignores_case = true })
@@ -226,6 +265,22 @@ test "whatever is exported after it, a saved file stays its own holder's" (
 
       for (path, holder) in saved { expect holder_of(path) == holder.account }
     }
+  })
+}
+
+test "an export spares a proof that --verify refuses for a stray byte-order mark" with scenarios {
+  with_ledger(cent_ledger, counting_secret, () => {
+    marked = "\u{feff}\u{feff}{printed_proof("ann")}"
+    write_file("exports/bo.json", marked)
+    expect run_command("ledger.csv", input: "export bo\ny\n") == CommandResult {
+      exit_code: 1,
+      stdout: cent_summary,
+      stderr: failed_export(`exports/bo.json holds the proof for "ann"`),
+    }
+
+    expect read_file("exports/bo.json") == marked
+    expect verify_sent(marked, cent_root)
+      == rejected(["that isn't a proof: it has a stray byte-order mark"])
   })
 }
 

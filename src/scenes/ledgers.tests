@@ -20,6 +20,19 @@ test "a sound ledger is summed up, with its root" with scenarios {
   })
 }
 
+test "a ledger may have the largest total" with scenarios {
+  with_ledger("ann,9223372036854775806\nbo,1\n", counting_secret, () => {
+    stdout = """
+      Accounts: 2
+      Total:    9,223,372,036,854,775,807 cents
+      Root:     546964bb6622cc04bdff48b1f97de0170c5d17867066a015cd4744040f5c05a1:9223372036854775807
+      "ann" has 9,223,372,036,854,775,806 cents, in row 1.
+
+      """
+    expect run_command("ledger.csv", input: "ann\n") == CommandResult { stdout }
+  })
+}
+
 test "a missing ledger is reported" with scenarios {
   with_ledger(() => {
     expect run_command("x")

@@ -2,7 +2,9 @@
 import server/scenarios { CommandResult, run_command, start_command }
 import ../main { with_ledger }
 import ./helpers { no_ledger, press }
-import ./samples { sample_summary }
+import ./samples {
+  cent_bo_proof, cent_ledger, cent_root, cent_summary, counting_secret, sample_summary,
+}
 
 test "accounts are looked up by their identifiers, until quit" with scenarios {
   with_ledger(() => {
@@ -13,6 +15,21 @@ test "accounts are looked up by their identifiers, until quit" with scenarios {
       """
     expect run_command("ledger.csv", input: "ann\n\nlookup Cy & Co/EU\r\nroot\nquit\nbo\n")
       == CommandResult { stdout: sample_summary + answers + sample_summary }
+  })
+}
+
+test "one session looks up an account, prints a proof and verifies it" with scenarios {
+  with_ledger(cent_ledger, counting_secret, () => {
+    answers = """
+      "Di Ng" has 1 cent, in row 4.
+      {cent_bo_proof}
+      Verified: "bo" is counted with 3,400 cents, in a total of 123,401 cents.
+      Root:     {cent_root}
+
+      """
+    input = "Di Ng\nproof bo\nverify {cent_bo_proof}\n\nquit\nann\n"
+    expect run_command("ledger.csv", input: input)
+      == CommandResult { stdout: cent_summary + answers }
   })
 }
 

@@ -4,7 +4,10 @@ import server/scenarios { CommandResult, run_command, start_command }
 import ../formats
 import ../main { with_ledger }
 import ./helpers { expect_no_proof, other_root, paste, press, printed_proof, rejected }
-import ./samples { ann_is_verified, homemade_proof, sample_root, sample_summary }
+import ./samples {
+  ann_is_verified, cent_bo_proof, cent_ledger, cent_root, counting_secret, homemade_proof,
+  sample_root, sample_summary,
+}
 
 test "a holder verifies a proof without the ledger, however it's pasted" with scenarios {
   with_ledger(() => {
@@ -77,6 +80,19 @@ test "a proof that's cut short doesn't swallow its root, or the proof after it" 
       stdout: ann_is_verified,
       stderr: "NOT verified: that isn't a whole proof.\n",
     }
+  })
+}
+
+test "an indented proof is verified after one that was cut short in its salt" with scenarios {
+  with_ledger(cent_ledger, counting_secret, () => {
+    (cut, pasted) = (cent_bo_proof.first_bytes(100), json.pretty(printed_proof("Di Ng").trim()))
+    stdout = """
+      Verified: "Di Ng" is counted with 1 cent, in a total of 123,401 cents.
+      Root:     {cent_root}
+
+      """
+    expect run_command("", input: "verify {cut}\n{cent_root}\nverify\n{pasted}\n{cent_root}\n")
+      == CommandResult { ..rejected(["that isn't a whole proof."]), stdout }
   })
 }
 

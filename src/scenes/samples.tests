@@ -39,6 +39,18 @@ pub const round_is_verified = """
 pub const names_ledger = "Ann Lee,120000\nbo,3400\nCy van Dam,9876500\n"
 pub const names_root = "d720f15326dcd864e77ea3068e258cfded4da7b9a9df6d31bb3daa746acdd6e8:9999900"
 
+pub const cent_ledger = "account,balance\nann,120000\nbo,3400\nDi Ng,1\n"
+pub const cent_root = "43c4a3cc4df31d74b4c7c0a1ad9ac396bc83ca102f752c6d82a95bb5dca5bb73:123401"
+pub const cent_summary = "Accounts: 3\nTotal:    123,401 cents\nRoot:     {cent_root}\n"
+
+pub const cent_bo_proof =
+  `{"account":"bo","balance":3400,"left":{"cents":400,"salt":"/gJgbgrZl2MuaoSjmIi3fibr6H9pN`
+    + `0Q/V1Wz/+wQobo=","path":[{"side":"right","node":{"sum":63542,"hash":"gRzC8i7QzsNW2S8cvj1`
+    + `dBDEGK4KD1N6Wcs9P/bT+Weg="}}]},"right":{"cents":3000,"salt":"yjGOnODD/t0yNlqJgquNJrDq1zw`
+    + `ckrWuKaYoQTRI1Ew=","path":[{"side":"left","node":{"sum":56459,"hash":"u7CwhqiVIKoP99ULbq`
+    + `JoDoBPSn/yMuhKdlcTHCUOSXk="}},{"side":"left","node":{"sum":0,"hash":"OCthRKOfi2UWnsC/RnS`
+    + `NL2sI2oNehhSDE4osh3N1LyA="}}]}}`
+
 // The three proofs below were all issued from this root.
 pub const issued_root = "30c10091f14b18be989e175068639b2688af0e6f6275c79a17b9367ffb7660b2:9999900"
 
