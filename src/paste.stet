@@ -2,8 +2,7 @@
 //
 // This only follows braces and quotes, so it looks at each byte once, and it takes a proof whole
 // even if there's a mistake in the middle. `verdicts.verified_proof` judges it afterwards.
-
-pub type Place = outside_quotes | in_quotes | after_backslash
+import ./quotes { Place }
 
 // The lines are kept as bytes, since they may have been wrapped in the middle of a character.
 pub type Paste {
@@ -36,14 +35,4 @@ fn Paste.follow(edit self, byte: u8) {
   }
 
   @place = @place.after(byte)
-}
-
-// A line break and an indent may have come between a backslash and what it escapes.
-pub fn Place.after(self, byte: u8) -> Place {
-  match (self, byte) {
-    (:outside_quotes, '"') | (:after_backslash, '!'..='~') => :in_quotes
-    (:in_quotes, '"') => :outside_quotes
-    (:in_quotes, '\\') => :after_backslash
-    else => self
-  }
 }

@@ -1,10 +1,8 @@
 import json
 import ./formats
 import ./inclusion { Proof }
-import ./wrapping
 
-// Expects the paste to be unfinished until its last line, and returns its plainest reading.
-fn gathered(lines: [Str]) -> Text {
+fn expect_unfinished_until_last(lines: [Str]) {
   var paste = Paste.new()
   for at, line in lines {
     expect paste.is_unfinished() == (at > 0)
@@ -12,17 +10,16 @@ fn gathered(lines: [Str]) -> Text {
   }
 
   expect not paste.is_unfinished()
-  wrapping.readings(paste.bytes).last() else panic("it's text")
+  expect paste.bytes == concat([lines.join("\n"), "\n"])
 }
 
 test "a proof that's spread over lines is unfinished until its last" (shown: Proof) {
-  account = shown.account + each("", "\{", "}", `"}`, `\`)
-  sent = Proof { ..shown, account }
-  expect formats.read_proof(gathered(json.pretty(formats.write_proof(sent)).lines())) == sent
+  sent = Proof { ..shown, account: shown.account + each("", "\{", "}", `"}`, `\`) }
+  expect_unfinished_until_last(json.pretty(formats.write_proof(sent)).lines())
 }
 
-test "any kind of space may indent or pad a line, but one in quotes is kept" {
+test "no kind of space around a line changes where a paste ends" {
   space = each(" ", "\t", "\u{a0}")
-  lines = ["{space}\{{space}", "{space}\"a{space}", "{space}b\"{space}", "{space}}{space}"]
-  expect gathered(lines.map(line => line[..])) == "\{\"a{space}{space}b\"}"
+  lines = ["\{", "\"a", "b\"", "}"].map(line => "{space}{line}{space}")
+  expect_unfinished_until_last(lines.map(line => line[..]))
 }

@@ -4,7 +4,7 @@
 // there took the place of a space, or whether a space beside one is only layout. So there may be
 // several readings, and only a root can tell which is right.
 import unicode
-import ./paste { Place }
+import ./quotes { Place }
 
 pub const byte_order_mark = "\u{feff}"
 
