@@ -6,7 +6,7 @@ import ./audit { Audit }
 import ./formats
 import ./inclusion { Proof }
 import ./questions { Questions }
-import ./verdicts { Rejection, possible_proofs }
+import ./sent_proof
 
 const kept_in_names =
   ascii_set_where(c => c is 'a'..='z' | 'A'..='Z' | '0'..='9' | '-' | '_' | '.' | '@')
@@ -69,19 +69,14 @@ pub fn save_proof(
 
 pub fn file_text(issued: Proof) -> Text { "{formats.write_proof(issued)}\n" }
 
-// Returns none unless there's a file that --verify would read as a proof.
+// Returns none unless there's a file that can be read as a proof.
 fn holder_of(path: Path, exported: Str, audit: Audit) -> Text? {
   if io.stat(path)?.kind != :file { return none }
-  found = possible_proofs(io.read(path)) catch Rejection(_) { return none }
-  if found.first_where(held => held.verify(audit.root) == :verified) is some(sure) {
-    return sure.account
-  }
+  holders = sent_proof.possible_holders(io.read(path), audit.root)
 
-  // With a break in its account, a proof for another root may be Ann Lee's or AnnLee's. Any other
-  // holder in the ledger gets the benefit of the doubt.
-  accounts = found.map(held => held.account)
-  accounts.first_where(account => account != exported and audit.ledger.find(account) is not none)
-    else accounts[0]
+  // If there are several, any other holder in the ledger gets the benefit of the doubt.
+  holders.first_where(account => account != exported and audit.ledger.find(account) is not none)
+    else holders.first()
 }
 
 fn file_name(account: Str) -> Text {

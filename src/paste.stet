@@ -1,7 +1,7 @@
 // Gathers the lines of a pasted proof, and tells where it ends.
 //
 // This only follows braces and quotes, so it looks at each byte once, and it takes a proof whole
-// even if there's a mistake in the middle. `verdicts.verified_proof` judges it afterwards.
+// even if there's a mistake in the middle. `sent_proof.verified_proof` judges it afterwards.
 import ./quotes { Place }
 
 // The lines are kept as bytes, since they may have been wrapped in the middle of a character.

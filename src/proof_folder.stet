@@ -5,7 +5,7 @@ import ./coverage { Coverage, are_of_different_accounts }
 import ./formats
 import ./messages { cents, proofs, quoted }
 import ./node { Node }
-import ./proof_file { proof_in }
+import ./sent_proof { proof_in_file }
 import ./verdicts { Rejection, not_verified }
 
 // Prints the verdict, and returns true if the batch passes. Nothing is printed until every file has
@@ -17,11 +17,11 @@ pub fn verify(folder: Path, root: Node) -> Bool uses files.read, Console, Stderr
     covered.root == root
       and last proof_names(folder) returned names
       and count == names.size
-      and proof_in never failed
+      and proof_in_file never failed
   }
 
   claim before Coverage.add(_, _, shown) {
-    last io.read returned contents and shown == proof_in(contents, root)
+    last io.read returned contents and shown == proof_in_file(contents, root)
   }
 
   names = proof_names(folder)
@@ -32,9 +32,9 @@ pub fn verify(folder: Path, root: Node) -> Bool uses files.read, Console, Stderr
 
   var covered = Coverage.new(root), rejections = List<Rejection>()
   for at, name in names {
-    invariant if rejections.is_empty() { covered.counted.size == at and proof_in never failed }
+    invariant if rejections.is_empty() { covered.counted.size == at and proof_in_file never failed }
 
-    covered.add(name, proof_in(io.read("{folder}/{name}"), root)) catch Rejection(rejection) {
+    covered.add(name, proof_in_file(io.read("{folder}/{name}"), root)) catch Rejection(rejection) {
       rejections.push(not_verified("{quoted(name)}: {rejection.reason}"))
     }
   }

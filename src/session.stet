@@ -11,7 +11,8 @@ import ./messages { Unmet, cents, proofs, quoted }
 import ./node { Node }
 import ./paste { Paste }
 import ./questions { Questions }
-import ./verdicts { Rejection, not_verified, print_verified, verified_proof }
+import ./sent_proof { verified_proof }
+import ./verdicts { Rejection, not_verified, print_verified }
 
 // Without an audit, a session can only verify proofs, as an account holder does.
 type Session {

@@ -6,16 +6,18 @@
 import unicode
 import ./quotes { Place }
 
-pub const byte_order_mark = "\u{feff}"
-
-// Returns what the line may have been, the likeliest first. There's none if it isn't UTF-8.
-pub fn readings(sent: [u8]) -> List<Text> {
+// Returns the lines with their indent taken off, and then with it left on, since it may be that
+// only the first was indented. They end in LF. There's nothing if they aren't UTF-8.
+pub fn unindented(sent: [u8]) -> List<Text> {
   lines = sent.replace("\r\n", "\n").replace("\r", "\n")
   indent = indent_of(lines)
-  if indent.is_empty() { return unwrapped(lines) }
+  layouts: List<List<u8>> = if indent.is_empty() {
+    [lines]
+  } else {
+    [lines.replace("\n{indent}", "\n"), lines]
+  }
 
-  // It may be that only the first line was indented.
-  unwrapped(lines.replace("\n{indent}", "\n")) + unwrapped(lines)
+  layouts.filter_map(layout => with_whole_chars(layout).into_text())
 }
 
 // A proof starts with a brace, so the spaces before that aren't its own.
@@ -24,9 +26,9 @@ fn indent_of(lines: [u8]) -> Text {
   unicode.split_suffix_where(before, char => char.is_space() and char != '\n').1
 }
 
-fn unwrapped(lines: [u8]) -> List<Text> {
-  whole = with_whole_chars(lines).into_text() else return []
-  text = unicode.trim(whole.trim_prefix(byte_order_mark))
+// Returns what the one line may have been, the likeliest first. The last has every break dropped.
+pub fn unwrapped(lines: Str) -> List<Text> {
+  text = unicode.trim(lines)
   if not text.has('\n') { return [text] }
 
   // Each break took the place of a space, or none did. The first is likelier if it gives a proof at

@@ -2,7 +2,9 @@ import json
 import ./formats
 import ./inclusion { Proof }
 
-fn plainest_reading(lines: Str) -> Text { readings("{lines}\n").last() else panic("it's text") }
+fn plainest_reading(lines: Str) -> Text {
+  unindented("{lines}\n").flat_map(layout => unwrapped(layout)).last() else panic("it's text")
+}
 
 test "a proof that's spread over lines reads back" (shown: Proof) {
   sent = Proof { ..shown, account: shown.account + each("", "\{", "}", `"}`, `\`) }
