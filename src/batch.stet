@@ -3,6 +3,7 @@ import csv
 import io
 import ./audit { Audit }
 import ./exports
+import ./file_names
 import ./messages { proofs }
 import ./questions { Questions }
 
@@ -61,7 +62,7 @@ fn save_batch(folder: io.Folder, audit: Audit) {
   }
 
   rows = audit.ledger.rows
-  names = exports.names_apart(rows.map(row => row.account))
+  names = file_names.names_apart(rows.map(row => row.account))
   var index = "account,file\n"
   for at, row in rows {
     invariant every done in 0..at { has_saved_proof(rows[done].account) }

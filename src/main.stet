@@ -12,6 +12,7 @@ import ./formats
 import ./ledger_csv
 import ./messages { cents }
 import ./node { Node }
+import ./occupants { Inputs }
 import ./proof_file
 import ./proof_folder
 import ./secret_file
@@ -103,7 +104,7 @@ fn run(options: Options) -> u8 {
   } else if options.verify_all is some(folder) {
     proof_folder.verify(folder.path(), root_to_verify(options, "--verify-all"))
   } else {
-    inputs = exports.Inputs { secret: options.secret_path(), ledger: options.ledger?.path() }
+    inputs = Inputs { secret: options.secret_path(), ledger: options.ledger?.path() }
     session.run(load_audit(options), inputs, options.export_folder(), options.export_folder_name())
   }
 

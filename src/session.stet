@@ -4,11 +4,12 @@ import unicode
 import ./audit { Audit }
 import ./batch
 import ./commands { Command }
-import ./exports { Inputs }
+import ./exports
 import ./formats
 import ./inclusion { Proof }
 import ./messages { Unmet, cents, proofs, quoted }
 import ./node { Node }
+import ./occupants { Inputs }
 import ./paste { Paste }
 import ./questions { Questions }
 import ./sent_proof { verified_proof }
