@@ -20,11 +20,7 @@ pub fn issue(edit questions: Questions, path: Path, audit: Audit) -> Bool {
   claim (succeeds and result) == save_batch returned _
   claim never uses files except [files.read, io.Folder.open_or_create, io.Folder.lock, save_batch]
 
-  require_empty(path) catch e {
-    questions.skip_answer()
-    fail e
-  }
-
+  require_empty(path)
   if not questions.confirm("Save {proofs(audit.ledger.rows.size)} in {path}?") { return false }
   folder = io.Folder.open_or_create(path)
 

@@ -13,6 +13,10 @@ pub type Command =
   | quit
   | needs_account
 
+// Whether it asks for a yes. In a pipe, the next line is its answer, even if it fails before
+// asking.
+pub fn Command.takes_answer(self) -> Bool { self is :export(_) | :issue }
+
 pub const help = """
   ACCOUNT          look up an account
   lookup ACCOUNT   the same, for an identifier that looks like a command

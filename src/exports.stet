@@ -24,11 +24,7 @@ pub fn save_proof(
   claim never uses files except [files.read, io.make_folders, io.save_private, io.save_new]
 
   path: Path = "{folder}/{file_name(issued.account)}"
-  is_replacing = io.exists(path) catch e {
-    questions.skip_answer()
-    fail e
-  }
-
+  is_replacing = io.exists(path)
   question = if is_replacing {
     "{path} exists. Replace it with the proof for \"{issued.account}\"?"
   } else {

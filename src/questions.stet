@@ -9,7 +9,8 @@ import extra/tui
 // since a proof may have been wrapped in the middle of a character.
 pub type Reply = line(List<u8>) | interrupted | ended
 
-pub type Questions { editor: prompt.Input?, input: io.Reader }
+// `has_asked_for_yes` is true if the latest question was one for a yes or a no.
+pub type Questions { editor: prompt.Input?, input: io.Reader, has_asked_for_yes: Bool = false }
 
 pub fn Questions.new() -> Questions {
   editor = if Terminal.is_terminal(:input) { some(prompt.Input.new("", [])) } else { none }
@@ -17,6 +18,7 @@ pub fn Questions.new() -> Questions {
 }
 
 pub fn Questions.ask(edit self, label: Str) -> Reply {
+  @has_asked_for_yes = false
   if edit @editor is some(editor) {
     { return edit_line(edit editor, label) } catch terminal.NoTerminal(_) {}
   }
@@ -33,6 +35,7 @@ pub fn Questions.confirm(edit self, question: Str) -> Bool {
       or (last io.Reader.read_line returned some(line) and is_yes(line.utf8_lossy()))
   }
 
+  @has_asked_for_yes = true
   if @editor is not none {
     { return confirm_on_terminal(question) } catch terminal.NoTerminal(_) {}
   }
@@ -45,10 +48,10 @@ spec fn is_yes(answer: Str) -> Bool {
   answer.trim().lower_ascii() == "y" or answer.trim().lower_ascii() == "yes"
 }
 
-// Call this in place of `confirm` if the question can't be asked after all. A script has already
-// written its answer, which would otherwise be run as a command.
-pub fn Questions.skip_answer(edit self) {
-  if not Terminal.is_terminal(:input) { _ = @input.read_line() }
+// A script writes its yes or no without waiting for the question. If that was never asked, this
+// drops the answer, which would otherwise be run as a command.
+pub fn Questions.skip_unasked_answer(edit self) {
+  if not @has_asked_for_yes and not Terminal.is_terminal(:input) { _ = @input.read_line() }
 }
 
 fn confirm_on_terminal(question: Str) -> Bool {

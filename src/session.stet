@@ -33,7 +33,7 @@ pub fn run(take audit: Audit?, inputs: Inputs, export_folder: Path, folder_name:
 
   var session = Session { audit, inputs, export_folder, folder_name, questions: Questions.new() }
   var is_all_done = true
-  if session.audit is some(loaded) { print_root(loaded) }
+  if session.audit is some(given) { print_root(given) }
   if Terminal.is_terminal(:input) { Console.print("Type help for the commands.") }
 
   loop {
@@ -47,6 +47,7 @@ pub fn run(take audit: Audit?, inputs: Inputs, export_folder: Path, folder_name:
 
     if command is :quit { break }
     session.perform(command) catch e {
+      if command.takes_answer() { session.questions.skip_unasked_answer() }
       match e {
         Unmet(unmet) => unmet.print()
         Rejection(rejection) => rejection.print()
@@ -63,18 +64,18 @@ pub fn run(take audit: Audit?, inputs: Inputs, export_folder: Path, folder_name:
 fn Session.perform(edit self, command: Command) {
   match command {
     :nothing | :quit => {}
-    :lookup(account) => look_up(@loaded(), account)
-    :show_proof(account) => Console.print(formats.write_proof(proof_for(@loaded(), account)))
+    :lookup(account) => look_up(loaded(@audit), account)
+    :show_proof(account) => Console.print(formats.write_proof(proof_for(loaded(@audit), account)))
     :export(account) => @export(account)
     :issue => @issue()
     :verify(pasted) => @verify(pasted)
-    :root => print_root(@loaded())
+    :root => print_root(loaded(@audit))
     :help => Console.print(commands.help)
     :needs_account => fail needs_account()
   }
 }
 
-fn Session.loaded(self) -> read Audit { @audit else fail no_ledger() }
+fn loaded(audit: Audit?) -> read Audit { audit else fail no_ledger() }
 
 fn print_root(audit: Audit) {
   Console.print("Accounts: {audit.ledger.rows.size}")
@@ -93,12 +94,9 @@ fn proof_for(audit: Audit, account: Str) -> Proof {
 }
 
 fn Session.export(edit self, account: Str) {
-  issued = @proof_to_export(account) catch unmet {
-    @questions.skip_answer()
-    fail unmet
-  }
-
-  audit = @audit else panic("the proof came from it")
+  if account.is_empty() { fail needs_account() }
+  audit = loaded(@audit)
+  issued = proof_for(audit, account)
   saved = exports.save_proof(edit @questions, @export_folder, issued, audit, @inputs) catch e {
     match e {
       exports.Taken(taken) => fail export_failed("{explain(taken)}. Use --out for another folder.")
@@ -110,17 +108,8 @@ fn Session.export(edit self, account: Str) {
   Console.print(if saved is some(path) { "Saved {path}." } else { "Nothing was saved." })
 }
 
-fn Session.proof_to_export(self, account: Str) -> Proof {
-  if account.is_empty() { fail needs_account() }
-  proof_for(@loaded(), account)
-}
-
 fn Session.issue(edit self) {
-  audit = @audit else {
-    @questions.skip_answer()
-    fail no_ledger()
-  }
-
+  audit = loaded(@audit)
   is_saved = batch.issue(edit @questions, @export_folder, audit) catch e {
     match e {
       batch.NotEmpty(_) =>
