@@ -16,7 +16,7 @@ import ./occupants { Inputs }
 import ./proof_file
 import ./proof_folder
 import ./secret_file
-import ./session
+import ./session { ExportFolder }
 
 // Each of these has its own claims on when it writes.
 claim never uses files except [files.read, exports.save_proof, batch.issue, secret_file.load]
@@ -56,13 +56,9 @@ fn Options.secret_path(self) -> Path {
   if @secret_file is some(file) { file.path() } else { "sumtree.secret" }
 }
 
-fn Options.export_folder(self) -> Path {
-  if @out is some(folder) { folder.path() } else { "exports" }
-}
-
-// The folder as it was given. Its path would print a/./b as a/b.
-fn Options.export_folder_name(self) -> Text {
-  if @out is some(folder) { folder.text() } else { @export_folder().display() }
+fn Options.export_folder(self) -> ExportFolder {
+  folder = @out else return ExportFolder { path: "exports", name: "exports" }
+  ExportFolder { path: folder.path(), name: folder.text() }
 }
 
 spec fn Options.is_for_files(self) -> Bool { @verify is not none or @verify_all is not none }
@@ -105,7 +101,7 @@ fn run(options: Options) -> u8 {
     proof_folder.verify(folder.path(), root_to_verify(options, "--verify-all"))
   } else {
     inputs = Inputs { secret: options.secret_path(), ledger: options.ledger?.path() }
-    session.run(load_audit(options), inputs, options.export_folder(), options.export_folder_name())
+    session.run(load_audit(options), inputs, options.export_folder())
   }
 
   if is_done { 0 } else { 1 }
@@ -149,7 +145,7 @@ fn report_other_root(other: OtherRoot) -> u8 {
 fn main() -> u8 {
   // With --verify or --verify-all, there's no prompt, ledger or secret, and only what's verified
   // exits with 0.
-  claim before session.run(_, _, _, _) {
+  claim before session.run(_, _, _) {
     every cli.read<Options>(_, _, _, _, _) returned options { not options.is_for_files() }
   }
 
@@ -181,7 +177,7 @@ fn main() -> u8 {
   }
 
   // With --root, a session is only opened for a tree that has that root, and no secret is made.
-  claim before session.run(audit, _, _, _) {
+  claim before session.run(audit, _, _) {
     every cli.read<Options>(_, _, _, _, _) returned options {
       if options.root is some(typed) {
         audit is some(loaded) and formats.read_root(unicode.trim(typed)) == loaded.root

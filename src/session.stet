@@ -15,23 +15,21 @@ import ./questions { Questions }
 import ./sent_proof { verified_proof }
 import ./verdicts { Rejection, not_verified, print_verified }
 
+// Where proofs are exported and issued. `name` is as it was given, since a path would print a/./b
+// as a/b.
+pub data ExportFolder { path: Path, name: Text }
+
 // Without an audit, a session can only verify proofs, as an account holder does.
-type Session {
-  audit: Audit?,
-  inputs: Inputs,
-  export_folder: Path,
-  folder_name: Text,
-  questions: Questions,
-}
+type Session { audit: Audit?, inputs: Inputs, folder: ExportFolder, questions: Questions }
 
 // Returns true if every command was done, and every proof was verified.
-pub fn run(take audit: Audit?, inputs: Inputs, export_folder: Path, folder_name: Str) -> Bool {
+pub fn run(take audit: Audit?, inputs: Inputs, folder: ExportFolder) -> Bool {
   // Every proof that's shown or saved is for the tree that the session was given.
   claim before formats.write_proof(issued) {
     old audit is some(given) and issued.verify(given.root) == :verified
   }
 
-  var session = Session { audit, inputs, export_folder, folder_name, questions: Questions.new() }
+  var session = Session { audit, inputs, folder, questions: Questions.new() }
   var is_all_done = true
   if session.audit is some(given) { print_root(given) }
   if Terminal.is_terminal(:input) { Console.print("Type help for the commands.") }
@@ -97,7 +95,7 @@ fn Session.export(edit self, account: Str) {
   if account.is_empty() { fail needs_account() }
   audit = loaded(@audit)
   issued = proof_for(audit, account)
-  saved = exports.save_proof(edit @questions, @export_folder, issued, audit, @inputs) catch e {
+  saved = exports.save_proof(edit @questions, @folder.path, issued, audit, @inputs) catch e {
     match e {
       exports.Taken(taken) => fail export_failed("{explain(taken)}. Use --out for another folder.")
       io.Error(reason) => fail export_failed("{reason}")
@@ -110,17 +108,17 @@ fn Session.export(edit self, account: Str) {
 
 fn Session.issue(edit self) {
   audit = loaded(@audit)
-  is_saved = batch.issue(edit @questions, @export_folder, audit) catch e {
+  is_saved = batch.issue(edit @questions, @folder.path, audit) catch e {
     match e {
       batch.NotEmpty(_) =>
-        fail issue_failed("{@folder_name} isn't empty. Use --out for another folder.")
+        fail issue_failed("{@folder.name} isn't empty. Use --out for another folder.")
       io.Error(reason) => fail issue_failed("{reason}")
       else => fail e
     }
   }
 
   count = proofs(audit.ledger.rows.size)
-  Console.print(if is_saved { "Issued {count} in {@folder_name}." } else { "Nothing was saved." })
+  Console.print(if is_saved { "Issued {count} in {@folder.name}." } else { "Nothing was saved." })
 }
 
 // Both questions are asked before either answer is judged, so that a script's later lines are never
