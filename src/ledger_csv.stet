@@ -3,9 +3,9 @@ import csv
 import unicode
 import ./ledger { Ledger, Problem, Row, max_cents, offends, owed_by }
 import ./ledger_lines {
-  are_rows_of, as_if_no_byte_order_marks, balance_in, cells_in, csv_entry_in, entry_in, has_cells,
-  header_is_no_entry, is_marked, is_skipped, is_spaced_note, is_unreadable, is_unsound,
-  marked_is_no_entry, owed_in, passes_limit, says,
+  are_rows_of, as_if_no_byte_order_marks, balance_in, cells_in, comment_is_no_entry, csv_entry_in,
+  entry_in, has_cells, header_is_no_entry, is_skipped, is_spaced_note, is_unreadable, is_unsound,
+  owed_in, passes_limit, says, starts_like_comment,
 }
 
 pub data BadRow { number: Int, reason: Text }
@@ -35,7 +35,7 @@ pub fn read(contents: [u8]) -> Ledger {
   }
 
   claim if succeeds {
-    every row in result.rows { not is_marked(lines[row.number - 1]) }
+    every row in result.rows { not starts_like_comment(lines[row.number - 1]) }
   }
 
   claim if fails Refused.no_accounts {
@@ -72,8 +72,8 @@ pub fn read(contents: [u8]) -> Ledger {
   }
 
   if not unreadable.is_empty() { fail Refused.bad_rows(unreadable) }
-  prove every row in ledger.rows { not is_marked(lines[row.number - 1]) } by {
-    marked_is_no_entry(lines[row.number - 1])
+  prove every row in ledger.rows { not starts_like_comment(lines[row.number - 1]) } by {
+    comment_is_no_entry(lines[row.number - 1])
   }
 
   ledger
@@ -161,7 +161,7 @@ fn cells_of(number: Int, line: [u8]) -> List<Text> {
 
   // `#7,500` may be a debt, and `# January 7, 2027` a note. A wrong guess would change the total.
   row = some(row_of(number, split_cells(number, text))) catch _ { none }
-  is_spaced = has_space_after_marks(bare)
+  is_spaced = has_space_after_number_signs(bare)
   if row is none and (is_spaced or not bare.has(',')) { return [] }
   fail BadRow { number, reason: explain_doubt(row, is_spaced) }
 }
@@ -180,7 +180,7 @@ fn without_byte_order_marks(line: [u8]) -> List<u8> {
   spaces + rest
 }
 
-fn has_space_after_marks(text: [u8]) -> Bool {
+fn has_space_after_number_signs(text: [u8]) -> Bool {
   claim result == is_spaced_note(text)
 
   text.decode_char(text.skip(0, "#")) is some((char, _)) and char.is_space()

@@ -126,17 +126,17 @@ test "a line that could be a comment or an account is neither dropped nor counte
 }
 
 // What rows and notes are made of, and mistyped with.
-table Scrap | text: Str {
-  mark      | "#"
-  space     | " "
-  tab       | "\t"
-  no_break  | "\u{a0}"
-  comma     | ","
-  quote     | "\""
-  period    | "."
-  minus     | "-"
-  number    | "1042"
-  word      | "zoë"
+table Scrap   | text: Str {
+  number_sign | "#"
+  space       | " "
+  tab         | "\t"
+  no_break    | "\u{a0}"
+  comma       | ","
+  quote       | "\""
+  period      | "."
+  minus       | "-"
+  number      | "1042"
+  word        | "zoë"
 }
 
 type Scraps = List<Scrap> where it.size <= 6

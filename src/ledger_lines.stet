@@ -14,13 +14,13 @@ pub spec fn cells_in(line: [u8]) -> List<Text>? {
     every cell in cells { cell.size <= 1 << 48 }
   }
 
-  if not is_marked(line) { return csv_cells_in(line) }
+  if not starts_like_comment(line) { return csv_cells_in(line) }
   if csv_entry_in(line) is not none or could_hide_row(line) { return none }
   []
 }
 
-// Whether a marked line could be a mistyped row, or has text after a lone CR, which some programs
-// show as another line.
+// Whether a line that starts like a comment could be a mistyped row, or has text after a lone CR,
+// which some programs show as another line.
 pub spec fn could_hide_row(line: [u8]) -> Bool {
   opaque
 
@@ -39,7 +39,7 @@ pub spec fn is_spaced_note(text: [u8]) -> Bool {
 }
 
 // Whether the line is UTF-8 that starts as a comment does.
-pub spec fn is_marked(line: [u8]) -> Bool {
+pub spec fn starts_like_comment(line: [u8]) -> Bool {
   opaque
 
   text_in(line) is some(text) and unicode.trim(text).starts_with("#")
@@ -149,6 +149,6 @@ pub proof fn header_is_no_entry(line: [u8]) {
   claim if cells_in(line) is some(cells) and is_header(cells) { entry_in(line) is none }
 }
 
-pub proof fn marked_is_no_entry(line: [u8]) {
-  claim if is_marked(line) { entry_in(line) is none }
+pub proof fn comment_is_no_entry(line: [u8]) {
+  claim if starts_like_comment(line) { entry_in(line) is none }
 }
