@@ -1,12 +1,11 @@
 // Reads a ledger from CSV, and words a refusal for the auditor.
-import csv
-import unicode
 import ./ledger { Ledger, Problem, Row, max_cents, offends, owed_by }
 import ./ledger_lines {
-  are_rows_of, as_if_no_byte_order_marks, balance_in, cells_in, comment_is_no_entry, csv_entry_in,
-  entry_in, has_cells, header_is_no_entry, is_skipped, is_spaced_note, is_unreadable, is_unsound,
-  owed_in, passes_limit, says, starts_like_comment,
+  are_rows_of, balance_in, comment_is_no_entry, csv_entry_in, entry_in, has_cells,
+  header_is_no_entry, is_skipped, is_unreadable, is_unsound, owed_in, passes_limit, says,
+  starts_like_comment,
 }
+import ./line_reader { cells_of, read_entry }
 
 pub data BadRow { number: Int, reason: Text }
 
@@ -121,17 +120,21 @@ fn read_rows(contents: [u8]) -> (List<Row>, List<BadRow>) {
     prove line == lines[number]
     proof header_is_no_entry(line)
     number += 1
-    cells = cells_of(number, line) catch bad {
-      unreadable.push(bad)
+    cells = cells_of(line) catch flaw {
+      unreadable.push(BadRow { number, reason: flaw.reason })
       continue
     }
 
     if cells.is_empty() { continue }
     is_header = not has_started and cells.map(cell => cell.lower_ascii()) == header
     has_started = true
-    if not is_header {
-      rows.push(row_of(number, cells)) catch bad { unreadable.push(bad) }
+    if is_header { continue }
+    (account, cents) = read_entry(cells) catch flaw {
+      unreadable.push(BadRow { number, reason: flaw.reason })
+      continue
     }
+
+    rows.push(Row { number, account, cents })
   }
 
   prove number == lines.size
@@ -142,85 +145,6 @@ fn read_rows(contents: [u8]) -> (List<Row>, List<BadRow>) {
   }
 
   (rows, unreadable)
-}
-
-// A blank line has no cells, and nor has a comment.
-fn cells_of(number: Int, line: [u8]) -> List<Text> {
-  claim if succeeds { cells_in(line) == result }
-  claim if fails BadRow(bad) { cells_in(line) is none and bad.number == number }
-
-  kept = without_byte_order_marks(line)
-  text = kept.trim().utf8() else fail BadRow { number, reason: "it isn't UTF-8" }
-  bare = unicode.trim(text)
-  if not bare.starts_with("#") { return split_cells(number, text) }
-
-  // What follows a lone CR may be rows, from a file with old Mac line ends.
-  if bare.has('\r') {
-    fail BadRow { number, reason: "{csv.ErrorKind.bare_cr.message()}" }
-  }
-
-  // `#7,500` may be a debt, and `# January 7, 2027` a note. A wrong guess would change the total.
-  row = some(row_of(number, split_cells(number, text))) catch _ { none }
-  is_spaced = has_space_after_number_signs(bare)
-  if row is none and (is_spaced or not bare.has(',')) { return [] }
-  fail BadRow { number, reason: explain_doubt(row, is_spaced) }
-}
-
-// Drops those that are among the spaces at the start. The CSV reader would skip just one, and take
-// the others for part of the account.
-fn without_byte_order_marks(line: [u8]) -> List<u8> {
-  claim result == as_if_no_byte_order_marks(line)
-
-  var spaces = List<u8>(), rest = line
-  while rest.decode_char(0) is some((char, size)) and (char.is_space() or char == '\u{feff}') {
-    if char.is_space() { spaces.extend(rest[..size]) }
-    rest = rest[size..]
-  }
-
-  spaces + rest
-}
-
-fn has_space_after_number_signs(text: [u8]) -> Bool {
-  claim result == is_spaced_note(text)
-
-  text.decode_char(text.skip(0, "#")) is some((char, _)) and char.is_space()
-}
-
-// The advice has to clear both reasons for doubt, or a note would only be refused again.
-fn explain_doubt(row: Row?, is_spaced: Bool) -> Text {
-  other = if row is some(found) { "the account \"{found.account}\"" } else { "a faulty row" }
-  advice = if is_spaced {
-    "end a comment with a period"
-  } else {
-    "put a space after a comment's # and end it with a period"
-  }
-
-  "it could be a comment or {other}. Put an account in quotes, or {advice}"
-}
-
-fn split_cells(number: Int, text: Str) -> List<Text> {
-  records = csv.rows(text, ',') catch e { fail BadRow { number, reason: "{e.kind.message()}" } }
-  cells = records.first() else return []
-  cells.map(cell => "{unicode.trim(cell)}")
-}
-
-fn row_of(number: Int, cells: [Text]) -> Row {
-  [account, balance] = cells else fail BadRow {
-    number,
-    reason: "expected 2 cells, account and balance, but found {cells.size}",
-  }
-
-  if account.is_empty() { fail BadRow { number, reason: "the account is blank" } }
-  if account.chars.any(char => char.is_unsafe_to_print()) {
-    fail BadRow { number, reason: "the account has a control character" }
-  }
-
-  cents = balance.to_int() else fail BadRow {
-    number,
-    reason: "the balance of \"{account}\" isn't a whole number of cents from 0 to {max_cents}",
-  }
-
-  Row { number, account, cents }
 }
 
 fn explain(problem: Problem) -> BadRow {

@@ -1,3 +1,5 @@
+import unicode
+
 fn reasons_for(contents: [u8]) -> List<Text> {
   _ = read(contents) catch refused { return refused.reasons() }
   []

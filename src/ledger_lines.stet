@@ -1,4 +1,4 @@
-// What the lines of a ledger file say, for the claims in ledger_csv.stet. Nothing here runs.
+// What the lines of a ledger file say, for the claims on its reader. Nothing here runs.
 //
 // This looks at any one line without reading through the file, and shares no code with the reader
 // apart from the libraries. A line's index is one less than its row's number.
