@@ -7,6 +7,7 @@ import system
 import unicode
 import ./audit { Audit }
 import ./batch
+import ./blinding { Secret }
 import ./exports
 import ./formats
 import ./ledger_csv
@@ -56,6 +57,8 @@ fn Options.secret_path(self) -> Path {
   if @secret_file is some(file) { file.path() } else { "sumtree.secret" }
 }
 
+fn Options.inputs(self) -> Inputs { Inputs { secret: @secret_path(), ledger: @ledger?.path() } }
+
 fn Options.export_folder(self) -> ExportFolder {
   folder = @out else return ExportFolder { path: "exports", name: "exports" }
   ExportFolder { path: folder.path(), name: folder.text() }
@@ -68,58 +71,62 @@ data OtherRoot { built: Node, published: Node }
 
 data MissingSecret {}
 
-fn load_audit(options: Options) -> Audit? {
-  if options.root is some(typed) { return load_published(options, typed) }
-  file = try options.ledger
-  ledger = ledger_csv.read(io.read(file.path()))
-  Audit.of(ledger, secret_file.load(options.secret_path()))
-}
-
-// No secret is made, since a new one could never give a root that's already published.
-fn load_published(options: Options, typed: Str) -> Audit {
-  file = options.ledger
-    else fail bad_options("--root needs --verify FILE, --verify-all FOLDER or a ledger")
-  published = published_root(typed)
-  ledger = ledger_csv.read(io.read(file.path()))
-  key = secret_file.load_existing(options.secret_path()) catch io.Error { reason: :missing, .. } {
-    fail MissingSecret {}
-  }
-
-  audit = Audit.of(ledger, key)
-  if audit.root != published { fail OtherRoot { built: audit.root, published } }
-  audit
-}
-
 fn run(options: Options) -> u8 {
-  is_done = if options.verify is some(file) {
-    if options.verify_all is not none {
-      fail bad_options("--verify can't be used with --verify-all")
+  // The options are judged before any file is, so that a mistyped root can't look like a forgery.
+  is_done = match (options.verify, options.verify_all, options.root) {
+    (some(_), some(_), _) => fail bad_options("--verify can't be used with --verify-all")
+    (some(_), none, none) => fail needs_root("--verify")
+    (none, some(_), none) => fail needs_root("--verify-all")
+    (some(file), none, some(typed)) => {
+      refuse_session_options(options, "--verify")
+      proof_file.verify(file.path(), published_root(typed))
     }
-
-    proof_file.verify(file.path(), root_to_verify(options, "--verify"))
-  } else if options.verify_all is some(folder) {
-    proof_folder.verify(folder.path(), root_to_verify(options, "--verify-all"))
-  } else {
-    inputs = Inputs { secret: options.secret_path(), ledger: options.ledger?.path() }
-    session.run(load_audit(options), inputs, options.export_folder())
+    (none, some(folder), some(typed)) => {
+      refuse_session_options(options, "--verify-all")
+      proof_folder.verify(folder.path(), published_root(typed))
+    }
+    (none, none, some(_)) if options.ledger is none =>
+      fail bad_options("--root needs --verify FILE, --verify-all FOLDER or a ledger")
+    (none, none, _) => session.run(load_audit(options), options.inputs(), options.export_folder())
   }
 
   if is_done { 0 } else { 1 }
 }
 
-// The options are judged before any file is, so that a mistyped root can't look like a forgery.
-fn root_to_verify(options: Options, option: LogLine) -> Node {
-  typed = options.root else fail bad_options("{option} needs --root ROOT, the published root")
+// Returns none if no ledger was given.
+fn load_audit(options: Options) -> Audit? {
+  file = try options.ledger
+  published = if options.root is some(typed) { some(published_root(typed)) } else { none }
+  ledger = ledger_csv.read(io.read(file.path()))
+  audit = Audit.of(ledger, load_secret(options))
+  if published is some(root) and audit.root != root {
+    fail OtherRoot { built: audit.root, published: root }
+  }
+
+  audit
+}
+
+// With --root, no secret is made, since a new one could never give a root that's already published.
+fn load_secret(options: Options) -> Secret {
+  if options.root is none { return secret_file.load(options.secret_path()) }
+  secret_file.load_existing(options.secret_path()) catch io.Error { reason: :missing, .. } {
+    fail MissingSecret {}
+  }
+}
+
+fn refuse_session_options(options: Options, option: LogLine) {
   if options.ledger is not none { fail bad_options("{option} can't be used with a ledger") }
   if options.secret_file is not none { fail bad_options("{option} can't be used with --secret") }
   if options.out is not none { fail bad_options("{option} can't be used with --out") }
-
-  published_root(typed)
 }
 
 fn published_root(typed: Str) -> Node {
   formats.read_root(unicode.trim(typed))
     else fail bad_options("--root has to be 64 hex digits, a colon and the total in cents")
+}
+
+fn needs_root(option: LogLine) -> cli.Error {
+  bad_options("{option} needs --root ROOT, the published root")
 }
 
 fn bad_options(message: LogLine) -> cli.Error { cli.invalid("sumtree", message) }
@@ -143,21 +150,28 @@ fn report_other_root(other: OtherRoot) -> u8 {
 }
 
 fn main() -> u8 {
-  // With --verify or --verify-all, there's no prompt, ledger or secret, and only what's verified
-  // exits with 0.
+  // With --verify or --verify-all, there's no prompt, ledger or secret.
   claim before session.run(_, _, _) {
     every cli.read<Options>(_, _, _, _, _) returned options { not options.is_for_files() }
   }
 
   claim before load_audit(options) { not options.is_for_files() }
+
+  // --verify judges the given file against the given root, and exits with 0 only if it passes.
+  claim before proof_file.verify(path, root) {
+    any cli.read<Options>(_, _, _, _, _) returned options {
+      options.verify is some(file)
+        and path == file.path()
+        and options.root is some(typed)
+        and formats.read_root(unicode.trim(typed)) == root
+    }
+  }
+
   claim every cli.read<Options>(_, _, _, _, _) returned options {
     if options.verify is not none { (result == 0) == proof_file.verify returned true }
   }
 
-  claim every cli.read<Options>(_, _, _, _, _) returned options {
-    if options.verify_all is not none { (result == 0) == proof_folder.verify returned true }
-  }
-
+  // --verify-all does the same for the given folder.
   claim before proof_folder.verify(path, root) {
     any cli.read<Options>(_, _, _, _, _) returned options {
       options.verify_all is some(folder)
@@ -167,13 +181,8 @@ fn main() -> u8 {
     }
   }
 
-  claim before proof_file.verify(path, root) {
-    any cli.read<Options>(_, _, _, _, _) returned options {
-      options.verify is some(file)
-        and path == file.path()
-        and options.root is some(typed)
-        and formats.read_root(unicode.trim(typed)) == root
-    }
+  claim every cli.read<Options>(_, _, _, _, _) returned options {
+    if options.verify_all is not none { (result == 0) == proof_folder.verify returned true }
   }
 
   // With --root, a session is only opened for a tree that has that root, and no secret is made.

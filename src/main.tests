@@ -60,3 +60,13 @@ test "a mistake beside --verify-all exits with 2" with scenarios {
     expect_mistake("{both} --verify batch/1.json", "--verify can't be used with --verify-all")
   })
 }
+
+test "of several mistakes, a missing root comes first, and then an option that clashes"
+    with scenarios {
+  with_ledger(() => {
+    option = each("--verify", "--verify-all")
+    expect_mistake("{option} x ledger.csv", "{option} needs --root ROOT, the published root")
+    expect_mistake("{option} x --out q1 --root 1", "{option} can't be used with --out")
+    expect_mistake("--root 1", "--root needs --verify FILE, --verify-all FOLDER or a ledger")
+  })
+}
