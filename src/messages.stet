@@ -3,11 +3,8 @@ import io
 import json
 import printf
 
-// A command couldn't be done. A session goes on after it.
-pub data Unmet { message: Text }
-
 // The message may hold a sender's text.
-pub fn Unmet.print(self) { io.print_error(printf.replace_control_chars(@message)) }
+pub fn print_failure(message: Str) { io.print_error(printf.replace_control_chars(message)) }
 
 // The account is the sender's text, so it's quoted in a way that it can't break out of.
 pub fn quoted(account: Str) -> Text {

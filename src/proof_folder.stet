@@ -11,9 +11,9 @@ import ./verdicts { Rejection, not_verified }
 // Prints the verdict, and returns true if the batch passes. Nothing is printed until every file has
 // been read, so that one that can't be read never looks like a forgery.
 pub fn verify(folder: Path, root: Node) -> Bool uses files.read, Console, Stderr {
-  claim (succeeds and result) == print_verified called
+  claim (succeeds and result) == print_covered called
   claim if not (succeeds and result) { io.printed() == [] }
-  claim before print_verified(covered, count) {
+  claim before print_covered(covered, count) {
     covered.root == root
       and last proof_names(folder) returned names
       and count == names.size
@@ -48,11 +48,11 @@ pub fn verify(folder: Path, root: Node) -> Bool uses files.read, Console, Stderr
   for rejection in rejections { rejection.print() }
   if not rejections.is_empty() { return false }
 
-  print_verified(covered, names.size)
+  print_covered(covered, names.size)
   true
 }
 
-fn print_verified(covered: Coverage, count: Size) {
+fn print_covered(covered: Coverage, count: Size) {
   proved require count > 0 and count == covered.counted.size
   proved require every shown in covered.counted { shown.verify(covered.root) == :verified }
   proved require are_of_different_accounts(covered.counted)

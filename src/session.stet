@@ -7,7 +7,7 @@ import ./commands { Command }
 import ./exports
 import ./formats
 import ./inclusion { Proof }
-import ./messages { Unmet, cents, proofs, quoted }
+import ./messages { cents, print_failure, proofs, quoted }
 import ./node { Node }
 import ./occupants { Inputs }
 import ./paste { Paste }
@@ -21,6 +21,9 @@ pub data ExportFolder { path: Path, name: Text }
 
 // Without an audit, a session can only verify proofs, as an account holder does.
 type Session { audit: Audit?, inputs: Inputs, folder: ExportFolder, questions: Questions }
+
+// A command couldn't be done. The session goes on after it.
+data Unmet { message: Text }
 
 // Returns true if every command was done, and every proof was verified.
 pub fn run(take audit: Audit?, inputs: Inputs, folder: ExportFolder) -> Bool {
@@ -47,7 +50,7 @@ pub fn run(take audit: Audit?, inputs: Inputs, folder: ExportFolder) -> Bool {
     session.perform(command) catch e {
       if command.takes_answer() { session.questions.skip_unasked_answer() }
       match e {
-        Unmet(unmet) => unmet.print()
+        Unmet(unmet) => print_failure(unmet.message)
         Rejection(rejection) => rejection.print()
         else => fail e
       }

@@ -1,13 +1,13 @@
 // Words the verdict on a proof.
 import ./formats
 import ./inclusion { Proof }
-import ./messages { Unmet, cents, quoted }
+import ./messages { cents, print_failure, quoted }
 import ./node { Node }
 
 // Why something isn't verified.
 pub data Rejection { reason: Text }
 
-pub fn Rejection.print(self) { Unmet { message: "NOT verified: {@reason}" }.print() }
+pub fn Rejection.print(self) { print_failure("NOT verified: {@reason}") }
 
 pub fn print_verified(shown: Proof, root: Node) {
   proved require shown.verify(root) == :verified
