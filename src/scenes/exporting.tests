@@ -191,7 +191,7 @@ test "an export doesn't replace the secret, even after a yes" with scenarios {
 
 type Input = secret | ledger
 
-// Ways in which an option can name exports/bo.json. test/run.sh tries links.
+// Ways in which an option can name exports/bo.json. test/export_links.sh tries links.
 table Alias  | path: Str {
   plain      | "exports/bo.json"
   roundabout | "./exports/../exports/bo.json"
