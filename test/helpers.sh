@@ -21,6 +21,10 @@ expect_text() {
   grep -qF -- "$2" "$1" || fail "expected '$2' in $1, but it starts: $(head "$1")"
 }
 
+expect_line() {
+  grep -qxF -- "$2" "$1" || fail "expected the line '$2' in $1, but it starts: $(head "$1")"
+}
+
 # Takes what's being checked, its value and the expected one.
 expect_equal() {
   [ "$2" = "$3" ] || fail "expected $1 to be '$3', but got '$2'"
@@ -30,13 +34,22 @@ expect_same_files() {
   cmp "$1" "$2" >&2 || fail "expected $1 to be the same as $2"
 }
 
+# Prints the root that the latest command printed.
+printed_root() {
+  sed -n 's/^Root: *//p' out
+}
+
 # Prints the root of a ledger.
 root_of() {
   expect_exit 0 "$PROGRAM" "$1" < /dev/null
-  sed -n 's/^Root: *//p' out
+  printed_root
 }
 
 # Takes a ledger and an account, and saves its proof in exports/.
 export_proof() {
   printf 'export %s\ny\n' "$2" | expect_exit 0 "$PROGRAM" "$1"
+}
+
+print_million_rows() {
+  awk 'BEGIN { for (i = 1; i <= 1000000; i++) print "account-" i "," i }'
 }
