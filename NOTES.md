@@ -11,7 +11,8 @@
 4. Adding a comment to my ledger never gives it another root. One that could be a row is refused
    until I reword it, and following the refusal's advice gets it accepted.
 5. My proof shows my whole balance, and my account exactly as the ledger has it. It verifies against
-   the root that it was issued from, pasted or as a file, even if it was wrapped and indented.
+   the root that it was issued from, pasted or as a file. Beyond the limits, it still does after it
+   was wrapped and indented.
 6. A proof with any amount or sibling changed doesn't verify. Beyond the limits, nor does one with
    its account changed.
 7. My proof doesn't give me anyone else's identifier or balance, beyond the limits.
@@ -37,6 +38,7 @@
 - One secret can serve many ledgers. A damaged one is reported, and never replaced.
 - With a ledger and `--root`, the root is read first, then the ledger, and then the secret. The
   first that's at fault decides the exit code.
+- If `--root` or any other option is given twice, the last one counts.
 - If the tree has another root, both totals are given if they differ. Otherwise the rows or the
   secret are blamed.
 
@@ -66,7 +68,8 @@
 - A pasted proof ends at the line that closes its braces. A blank line ends an unfinished one,
   unless it's inside the account. A root ends it anywhere, and then isn't asked for again. None of
   those ends it partway through a paste that the terminal marks.
-- With a ledger loaded, an empty answer for the root means that ledger's.
+- A proof doesn't carry its root. With a ledger loaded, an empty answer for the root means that
+  ledger's.
 - A proof's file may be of any length, and may start with one byte-order mark. A blank line doesn't
   end it.
 - A sender's account, and a file's name in a batch, are shown in quotes, with their control
