@@ -18,13 +18,13 @@ pub fn verified_proof(sent: [u8], root: Node) -> Proof {
     possible_proofs(sent).has(result) and result.verify(root) == :verified
   }
 
+  // Any reading may be the one that was issued. If none verifies, the likeliest gives the reason,
+  // so judging that one last means that none is hashed twice.
   found = possible_proofs(sent)
-  verdicts = found.map(shown => shown.verify(root))
-
-  // Any reading may be the one that was issued. If none verifies, the likeliest gives the reason.
-  at = verdicts.find(:verified) else 0
-  match verdicts[at] {
-    :verified => found[at]
+  (likeliest, others) = (found[0], found[1..])
+  if others.first_where(other => other.verify(root) == :verified) is some(sure) { return sure }
+  match likeliest.verify(root) {
+    :verified => likeliest
     :shares_differ_from_balance => fail not_verified("its shares don't add up to its balance.")
     :sum_too_large => fail not_verified("its sums are too large.")
     :other_root => fail not_verified("it was changed, or it was issued from another root.")
